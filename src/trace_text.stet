@@ -1,0 +1,102 @@
+// A trace as text, with one event on each row. ("Line" always means a line of the traced program.)
+//
+//   alloc ADDRESS SIZE LINE
+//   use   ADDRESS LINE
+//   free  ADDRESS LINE
+import ./trace { Action, BlockId, LineId, Overflow, Trace }
+
+pub table Mistake | message: LogLine {
+  unknown_action  | "expected alloc, use or free"
+  bad_address     | "expected an address of up to 64 bits, in decimal or as 0x and hex"
+  bad_size        | "expected a size in bytes, in decimal and below 2^63"
+  no_line         | "expected a source line, such as load.c:12"
+  not_utf8        | "the source line isn't UTF-8"
+  already_live    | "a live block already has this address"
+  not_live        | "no live block has this address"
+  too_many_events | "the trace has more than 4 billion events"
+  too_many_bytes  | "the trace allocates more than 2^62 bytes in all"
+}
+
+pub type Parser {
+  trace: Trace = Trace(),
+  live: Map<u64, BlockId> = Map(),
+  line_ids: Map<List<u8>, LineId> = Map(),
+}
+
+pub fn Parser.new() -> Parser { Parser {} }
+
+pub fn Parser.finish(take self) -> Trace { take @trace }
+
+pub fn Parser.add_row(edit self, row: [u8]) fails Mistake {
+  text = row.trim()
+  if text.is_empty() or text[0] == '#' { return }
+
+  (action_word, after_action) = cut_word(text)
+  action = parse_action(action_word) else fail :unknown_action
+  (address_word, rest) = cut_word(after_action)
+  address = parse_address(address_word) else fail :bad_address
+  @add_event(action, address, rest) catch Overflow(overflow) {
+    fail match overflow {
+      :too_many_events => Mistake.too_many_events
+      :too_many_bytes => Mistake.too_many_bytes
+    }
+  }
+}
+
+fn Parser.add_event(edit self, action: Action, address: u64, rest: [u8]) {
+  match action {
+    :alloc => {
+      (size_word, name) = cut_word(rest)
+      size = size_word.parse_digits(10) else fail Mistake.bad_size
+      line = @line_named(name)
+      if @live.has(address) { fail Mistake.already_live }
+      @live[address] = @trace.add_alloc(address, size, line)
+    }
+    :use => {
+      line = @line_named(rest)
+      @trace.add_use(@live.get(address) else fail Mistake.not_live, line)
+    }
+    :free => {
+      line = @line_named(rest)
+      @trace.add_free(@live.swap_remove(address) else fail Mistake.not_live, line)
+    }
+  }
+}
+
+fn Parser.line_named(edit self, name: [u8]) -> LineId {
+  if @line_ids.get(name) is some(line) { return line }
+
+  if name.is_empty() { fail Mistake.no_line }
+  line = @trace.add_line(name.utf8() else fail Mistake.not_utf8)
+  @line_ids[name] = line
+  line
+}
+
+const blanks = ascii_set(" \t")
+
+// Returns the first word, and all that follows the blanks after it.
+fn cut_word(text: [u8]) -> ([u8], [u8]) {
+  end = text.find_in(blanks) else text.size
+  (text[..end], text[text.skip(end, blanks)..])
+}
+
+fn parse_action(word: [u8]) -> Action? {
+  if word == "use" { return :use }
+  if word == "alloc" { return :alloc }
+  if word == "free" { return :free }
+  none
+}
+
+fn parse_address(word: [u8]) -> u64? {
+  digits = word.strip_prefix("0x") else return word.to_u64()
+  if digits.is_empty() { return none }
+
+  // `parse_digits` stops at 63 bits, and kernel addresses and tagged pointers have 64.
+  var address = u64(0)
+  for digit in digits {
+    if address >> 60 != 0 { return none }
+    address = (address << 4) | u64(try digit.to_digit(16))
+  }
+
+  address
+}

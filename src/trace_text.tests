@@ -1,0 +1,57 @@
+import ./samples { parse }
+import ./trace { Block, Uses }
+
+test "a block's life is read from its events" {
+  trace = parse("""
+    # An address can be used again once it's free.
+    alloc 0x10 100 a.c:1
+    use 16 a.c:2
+
+    use   0x10\tmy file.c:3
+    free 16 a.c:2
+    alloc 16 0 a.c:1
+    """)
+  expect trace.lines == ["a.c:1", "a.c:2", "my file.c:3"]
+  expect trace.events.map(event => event.line) == [0, 1, 2, 1, 0]
+  expect trace.blocks == [
+    Block { address: 16, size: 100, allocated: 0, uses: Uses { first: 1, last: 2 }, freed: 3 },
+    Block { address: 16, size: 0, allocated: 4 },
+  ]
+}
+
+test parse_address {
+  "0"                    => 0
+  "0xfF"                 => 255
+  "0xffffffffffffffff"   => u64.max_value()
+  "18446744073709551615" => u64.max_value()
+  "0x10000000000000000"  => none
+  "18446744073709551616" => none
+  "0x"                   => none
+  "0xg"                  => none
+  "-1"                   => none
+  ""                     => none
+}
+
+test "a row that can't be read is refused" {
+  expect parse("malloc 1 8 a") fails Mistake.unknown_action
+  expect parse("use") fails Mistake.bad_address
+  expect parse("alloc 1 -8 a") fails Mistake.bad_size
+  expect parse("alloc 1 9223372036854775808 a") fails Mistake.bad_size
+  expect parse("alloc 1 8") fails Mistake.no_line
+  expect parse("alloc 1 8 a\nfree 1") fails Mistake.no_line
+
+  var parser = Parser()
+  expect parser.add_row(concat(["alloc 1 8 ", [0xff]])) fails Mistake.not_utf8
+}
+
+test "an event that can't have happened is refused" {
+  expect parse("use 1 a") fails Mistake.not_live
+  expect parse("alloc 1 8 a\nfree 1 b\nuse 1 c") fails Mistake.not_live
+  expect parse("alloc 1 8 a\nfree 1 b\nfree 1 b") fails Mistake.not_live
+  expect parse("alloc 1 8 a\nalloc 1 8 a") fails Mistake.already_live
+}
+
+test "sizes can add up to 2^62, and no more" {
+  expect parse("alloc 1 {1 << 62} a").blocks.size == 1
+  expect parse("alloc 1 {1 << 62} a\nalloc 2 1 a") fails Mistake.too_many_bytes
+}
