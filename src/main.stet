@@ -3,6 +3,7 @@
 // Finds the few allocations to delay and frees to bring forward that lower a program's peak most.
 import cli
 import io
+import ./idle
 import ./trace { Trace }
 import ./trace_text { Mistake, Parser }
 
@@ -34,7 +35,8 @@ fn main() -> u8 {
     }
   }
 
-  io.write_stdout("{trace.events.size} events, {trace.blocks.size} blocks\n") catch e {
+  groups = idle.find_groups(trace)
+  io.write_stdout("{trace.events.size} events, {groups.size} possible changes\n") catch e {
     return io.report(3, "lowpeak: the report was lost: {e}")
   }
 

@@ -1,0 +1,47 @@
+import ./samples { parse }
+
+// Describes each group by its change and the bytes that it saves at each time.
+fn savings_in(text: Str) -> List<Text> {
+  trace = parse(text)
+  find_groups(trace).map(group => {
+    saved = List.filled_by(trace.events.size + 1, time => group.savings.bytes_at(Time(time)))
+    "{group.change.kind.name} {trace.lines[group.change.line]} {saved}"
+  })
+}
+
+test "a block is idle before its first use and after its last, but not between uses" {
+  expect savings_in("""
+    alloc 1 5 a
+    alloc 2 0 other
+    use 1 u
+    use 2 other
+    use 1 u
+    use 2 other
+    free 2 other
+    free 1 f
+    """)
+    == [
+      "free_earlier f [0, 0, 0, 0, 0, 5, 5, 5, 0]",
+      "allocate_later a [5, 5, 0, 0, 0, 0, 0, 0, 0]",
+    ]
+}
+
+test "a block that's already tight offers no change" {
+  expect savings_in("alloc 1 5 a\nuse 1 u\nfree 1 f\nalloc 1 5 a\nuse 1 u").is_empty()
+  expect savings_in("").is_empty()
+}
+
+test "a block that's never used belongs to the line that allocates it" {
+  expect savings_in("alloc 1 5 a\nfree 1 f\nalloc 1 2 a") == ["allocate_later a [5, 5, 2, 2]"]
+}
+
+test "a block that's never freed needs a free to be added" {
+  expect savings_in("alloc 1 5 a\nuse 1 u\nalloc 2 0 b") == ["add_free a [0, 0, 5, 5]"]
+}
+
+test "a line's stretches are added up, even past 64 bits" {
+  size = 1 << 61
+  trace = parse("alloc 1 {size} a\nalloc 2 {size} a\nuse 1 u\nuse 1 u\nuse 1 u")
+  expect find_groups(trace).map(group => group.totals)
+    == [Totals { blocks: 2, unused_blocks: 1, bytes: 2 * size, longest: 5, area: i128(size) * 7 }]
+}
