@@ -3,16 +3,17 @@
 // Finds the few allocations to delay and frees to bring forward that lower a program's peak most.
 import cli
 import io
-import ./idle
+import ./plan
 import ./trace { Trace }
 import ./trace_text { Mistake, Parser }
 
 // Finds the few lines to change that lower a traced program's memory peak most.
 data Options {
   trace: cli.FileOrDash,  // the trace, or - for standard input
+  changes: Size = 5,      // propose at most N changes
 }
 
-Options is cli.Cli { trace as "TRACE" }
+Options is cli.Cli { trace as "TRACE", changes as "-n --changes" }
 
 type BadRow { number: Int, mistake: Mistake }
 
@@ -35,8 +36,8 @@ fn main() -> u8 {
     }
   }
 
-  groups = idle.find_groups(trace)
-  io.write_stdout("{trace.events.size} events, {groups.size} possible changes\n") catch e {
+  peak = plan.choose(trace, options.changes).final_peak()
+  io.write_stdout("{trace.events.size} events, {peak.bytes} bytes at the new peak\n") catch e {
     return io.report(3, "lowpeak: the report was lost: {e}")
   }
 

@@ -6,7 +6,7 @@ fn with_tool(scene: fn()) { scenarios.run(main, autostart: false, scene) }
 test "a trace is read from standard input" with scenarios {
   with_tool(() => {
     expect run_command("-", input: "alloc 1 8 a\r\nfree 1 b").stdout
-      == "2 events, 1 possible changes\n"
+      == "2 events, 0 bytes at the new peak\n"
   })
 }
 

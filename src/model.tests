@@ -1,0 +1,140 @@
+// A slow, plain version of the spec, which calls nothing in the program. It tries each change by
+// moving events in a list, and adding up the live bytes again.
+import random
+
+pub data Row { action: Text, block: Int, address: Int, size: Int, line: Text }
+
+// `kind` is "allocate_later", "free_earlier" or "add_free".
+pub data Edit { line: Text, kind: Text }
+
+pub data Choice { change: Edit, area: Int, peak: Int }
+
+// Few addresses, lines and sizes make for many ties, and lines that both allocate and free.
+pub fn random_rows(seed: u32, count: Int) -> List<Row> {
+  var rng = random.new(seed), rows = List<Row>(), live = Map<Int, Row>()
+  addresses = 1 + rng.below(8)
+  lines = 1 + rng.below(6)
+  sizes = [2, 4, 100][rng.below(3)]
+  for block in 0..count {
+    address = rng.below(addresses)
+    line = "l{rng.below(lines)}"
+    row = match live.get(address) {
+      some(alloc) => Row { ..alloc, action: if rng.below(3) == 0 { "free" } else { "use" }, line }
+      none => Row { action: "alloc", block, address, size: rng.below(sizes), line }
+    }
+
+    if row.action == "alloc" { live[address] = row }
+    if row.action == "free" { _ = live.swap_remove(address) }
+    rows.push(row)
+  }
+
+  rows
+}
+
+pub fn text_of(rows: [Row]) -> Text {
+  var text = ""
+  for row in rows {
+    size = if row.action == "alloc" { " {row.size}" } else { "" }
+    text.add("{row.action} 0x{row.address}{size} {row.line}\n")
+  }
+
+  text
+}
+
+pub fn peak_of(rows: [Row]) -> Int {
+  var live = 0, peak = 0
+  for row in rows {
+    if row.action == "alloc" { live += row.size }
+    if row.action == "free" { live -= row.size }
+    peak = max(peak, live)
+  }
+
+  peak
+}
+
+fn first_of(rows: [Row], action: Str, block: Int) -> Int? {
+  rows.find_where(row => row.action == action and row.block == block)
+}
+
+fn last_use(rows: [Row], block: Int) -> Int? {
+  rows.find_last_where(row => row.action == "use" and row.block == block)
+}
+
+// The rows of the allocations or frees that a change is about.
+fn rows_of(rows: [Row], change: Edit) -> List<Row> {
+  action = if change.kind == "free_earlier" { "free" } else { "alloc" }
+  rows.filter(row => row.line == change.line and row.action == action)
+}
+
+pub fn apply(take rows: List<Row>, change: Edit) -> List<Row> {
+  for row in rows_of(rows, change) {
+    at = rows.find(row) else panic("the row came from this list")
+    match (change.kind[..], first_of(rows, "use", row.block), last_use(rows, row.block)) {
+      ("allocate_later", some(first), _) => {
+        rows.insert(first, row)
+        _ = rows.remove(at)
+      }
+      ("allocate_later", none, _) => rows.retain(other => other.block != row.block)
+      ("free_earlier", _, some(last)) => {
+        _ = rows.remove(at)
+        rows.insert(last + 1, row)
+      }
+      ("add_free", _, some(last)) if first_of(rows, "free", row.block) is none => {
+        rows.insert(last + 1, Row { ..row, action: "free", line: rows[last].line })
+      }
+      else => {}
+    }
+  }
+
+  rows
+}
+
+// Each block's size times the number of events for which the change spares it, in the trace as it
+// was recorded. An event that's already next to its use doesn't move.
+fn area_of(rows: [Row], change: Edit) -> Int {
+  rows_of(rows, change).sum(row => {
+    allocated = first_of(rows, "alloc", row.block) else panic("every block is allocated")
+    freed = first_of(rows, "free", row.block)
+    end = freed else rows.size
+    gap = match (change.kind[..], first_of(rows, "use", row.block), last_use(rows, row.block)) {
+      ("allocate_later", some(first), _) => first - allocated
+      ("allocate_later", none, _) => end - allocated + 1
+      ("free_earlier", _, some(last)) => end - last
+      ("add_free", _, some(last)) if freed is none => end - last
+      else => 0
+    }
+
+    if gap > 1 { row.size * gap } else { 0 }
+  })
+}
+
+pub fn all_edits(rows: [Row]) -> List<Edit> {
+  var edits = List<Edit>()
+  for row in rows {
+    for kind in ["allocate_later", "free_earlier", "add_free"] {
+      edits.push_unique(Edit { line: row.line, kind })
+    }
+  }
+
+  edits
+}
+
+pub fn greedy(recorded: [Row], limit: Int) -> List<Choice> {
+  var rows = copy recorded, choices = List<Choice>()
+  var edits = all_edits(recorded).filter(change => area_of(recorded, change) > 0)
+  for _ in 0..limit {
+    tried = edits.map(change => {
+      Choice { change, area: area_of(recorded, change), peak: peak_of(apply(rows, change)) }
+    })
+
+    best = tried.min_by(choice => (choice.peak, -choice.area)) else break
+    rows = apply(rows, best.change)
+    edits.retain(change => change != best.change)
+    choices.push(best)
+  }
+
+  // Keep the fewest steps that reach the final peak.
+  if peak_of(rows) == peak_of(recorded) { return [] }
+  choices.truncate(choices.count(choice => choice.peak > peak_of(rows)) + 1)
+  choices
+}
