@@ -1,9 +1,15 @@
 // Traces for the tests of every module.
-import ./trace { Trace }
+import ./trace { Event, Trace }
 import ./trace_text { Parser }
 
 pub fn parse(text: Str) -> Trace {
   var parser = Parser()
   for row in text.lines() { parser.add_row(row) }
   parser.finish()
+}
+
+pub fn text_of(trace: Trace, events: [Event]) -> Text {
+  var text = ""
+  trace_text.write(trace, events, row => text.add(row.utf8_lossy()))
+  text
 }

@@ -3,7 +3,7 @@
 //   alloc ADDRESS SIZE LINE
 //   use   ADDRESS LINE
 //   free  ADDRESS LINE
-import ./trace { Action, BlockId, LineId, Overflow, Trace }
+import ./trace { Action, BlockId, Event, LineId, Overflow, Trace }
 
 pub table Mistake | message: LogLine {
   unknown_action  | "expected alloc, use or free"
@@ -99,4 +99,17 @@ fn parse_address(word: [u8]) -> u64? {
   }
 
   address
+}
+
+// Passes `add` the text of each event, whose block and line have to be the trace's.
+pub fn write<E>(trace: Trace, events: [Event], add: fn([u8]) fails E) {
+  var row = ""
+  for event in events {
+    block = trace.blocks[event.block]
+    row.clear()
+    row.add("{event.action.name} 0x{block.address.hex(1)}")
+    if event.action is :alloc { row.add(" {block.size}") }
+    row.add(" {trace.lines[event.line]}\n")
+    add(row)
+  }
 }

@@ -55,3 +55,10 @@ test "sizes can add up to 2^62, and no more" {
   expect parse("alloc 1 {1 << 62} a").blocks.size == 1
   expect parse("alloc 1 {1 << 62} a\nalloc 2 1 a") fails Mistake.too_many_bytes
 }
+
+test "a trace is written as it was read" {
+  text =
+    "alloc 0xffffffffffffffff 8 é.c:1\nuse 0xffffffffffffffff in f\nalloc 0x0 0 in f\nfree 0x0 b\n"
+  trace = parse(text)
+  expect samples.text_of(trace, trace.events) == text
+}
