@@ -1,0 +1,16 @@
+import sim
+import tasks
+import ./samples { parse }
+
+test "a hole that's too small makes the heap larger than the live bytes" {
+  trace = parse("alloc 1 30 a\nalloc 2 10 a\nuse 1 u\nfree 1 f\nalloc 3 40 a")
+  expect run(trace.blocks, trace.events) == Replay { peak: 50, heap_size: 96, uses: 1 }
+}
+
+test "events in an impossible order stop the replay" {
+  trace = parse("alloc 1 8 a\nuse 1 u\nfree 1 f")
+  order: List<Int> = each([1, 0, 2], [0, 2, 1], [0, 0, 1], [0, 2, 2])
+  events = order.map(at => trace.events[at])
+  sim.allow_panics(1)
+  expect tasks.isolated(() => run(trace.blocks, events)) fails tasks.StopReport { .. }
+}
