@@ -20,6 +20,9 @@ pub data Totals {
   bytes: Int = 0,
   longest: Int = 0,  // in events
   area: i128 = 0,    // in bytes times events
+
+  // The use that borders the stretch with the largest area, which shows where the line should go.
+  main_use: Time? = none,
 }
 
 pub data Group { change: Change, totals: Totals, savings: Profile }
@@ -66,7 +69,12 @@ pub fn all_changes(trace: Trace) -> List<Change> {
   })
 }
 
-type Tally { change: Change, totals: Totals = Totals {}, savings: Builder = Builder() }
+type Tally {
+  change: Change,
+  totals: Totals = Totals {},
+  savings: Builder = Builder(),
+  main_area: i128 = 0,
+}
 
 fn Tally.add(edit self, block: Block, stretch: Span) {
   length = Int(stretch.until - stretch.from)
@@ -74,8 +82,13 @@ fn Tally.add(edit self, block: Block, stretch: Span) {
   @totals.unused_blocks += Int(block.uses is none)
   @totals.bytes += block.size
   @totals.longest = max(@totals.longest, length)
-  @totals.area += i128(block.size) * length
+  area = i128(block.size) * length
+  @totals.area += area
   @savings.add(stretch, block.size)
+  if area > @main_area and block.uses is some(uses) {
+    @main_area = area
+    @totals.main_use = if @change.kind is :allocate_later { uses.first } else { uses.last }
+  }
 }
 
 // Returns a group for each change that would save something, with the largest area first. Equal
@@ -95,7 +108,7 @@ pub fn find_groups(trace: Trace) -> List<Group> {
 
   var groups = List<Group>()
   for tally in take tallies {
-    Tally { change, totals, savings } = take tally
+    Tally { change, totals, savings, .. } = take tally
     if totals.area > 0 {
       groups.push(Group { change, totals, savings: savings.finish(end + 1) })
     }

@@ -3,7 +3,9 @@
 // Finds the few allocations to delay and frees to bring forward that lower a program's peak most.
 import cli
 import io
+import ./confirm
 import ./plan
+import ./report
 import ./trace { Trace }
 import ./trace_text { Mistake, Parser }
 
@@ -36,8 +38,9 @@ fn main() -> u8 {
     }
   }
 
-  peak = plan.choose(trace, options.changes).final_peak()
-  io.write_stdout("{trace.events.size} events, {peak.bytes} bytes at the new peak\n") catch e {
+  chosen = plan.choose(trace, options.changes)
+  outcome = confirm.replay_plan(trace, chosen)
+  io.write_stdout(report.describe(trace, chosen, outcome)) catch e {
     return io.report(3, "lowpeak: the report was lost: {e}")
   }
 

@@ -1,0 +1,67 @@
+import ./confirm
+import ./plan
+import ./samples { parse }
+
+fn report_on(text: Str, max_changes: Size = 5) -> Text {
+  trace = parse(text)
+  chosen = plan.choose(trace, max_changes)
+  describe(trace, chosen, confirm.replay_plan(trace, chosen))
+}
+
+test "an empty trace has a peak with no place" {
+  expect report_on("").starts_with("""
+    Trace: 0 events, 0 blocks
+    Peak:  0 bytes
+
+    No change is proposed.
+    No other change would lower it.
+    """)
+}
+
+test "dropping a block that's never used is pointed out" {
+  expect report_on("alloc 1 8 a\nfree 1 f").contains("""
+    1. Allocate later at a
+       Idle:  1 block, 8 bytes in all, for up to 2 events (16 byte-events)
+       Check: 1 block with no recorded use would never be allocated
+       Gain:  8 bytes
+       Peak:  0 bytes
+
+    1 change lowers the peak by 8 bytes.
+    """)
+}
+
+test "a step with no gain says so, and a plan that's cut short says what more could do" {
+  text = "alloc 1 8 a\nfree 1 f\nalloc 1 8 b\nfree 1 f"
+  expect report_on(text).contains("Gain:  none yet\n   Peak:  8 bytes at event 3, b\n")
+  expect report_on(text, 1)
+    .contains("No change is proposed.\nMore changes could bring it down to 0 bytes.")
+}
+
+test "a lower peak with a larger heap gets a warning" {
+  // Freed early, block 1 leaves a hole that block 3 splits, so block 4 no longer fits there.
+  text = """
+    alloc 1 160 a
+    use 1 u
+    alloc 2 16 a
+    use 2 u
+    use 1 u
+    alloc 3 48 a
+    use 3 u
+    free 1 late
+    alloc 4 144 a
+    use 4 u
+    use 2 u
+    use 3 u
+    """
+  expect report_on(text).ends_with("""
+    Peak of live bytes       224        208
+    Best-fit heap size       224        320
+    Confirmed: the peak is as predicted, and every use finds its block live.
+    Warning: the changes leave holes that make this heap larger.
+
+    """)
+}
+
+test "a line's name can't control the terminal" {
+  expect not report_on("alloc 1 8 a\u{1b}[2J").contains("\u{1b}")
+}
