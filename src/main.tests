@@ -1,5 +1,5 @@
 // These tests run the real main on a simulated machine.
-import server/scenarios { CommandResult, run_command, write_file }
+import server/scenarios { CommandResult, read_file, run_command, write_file }
 
 fn with_tool(scene: fn()) { scenarios.run(main, autostart: false, scene) }
 
@@ -32,5 +32,24 @@ test "a missing trace is reported" with scenarios {
     expect run_command("x")
       == CommandResult { exit_code: 2, stderr: "lowpeak: \"x\": no such file or folder\n" }
     expect run_command("").exit_code == 2
+  })
+}
+
+test "the saved trace has the predicted peak" with scenarios {
+  with_tool(() => {
+    write_file("batch.trace", batch)
+    expect run_command("batch.trace -n 2 -o better").stdout
+      .contains("Peak:  760.0 MiB (796,917,760 bytes) at event 15, sort.c:60\n\n2 changes lower")
+    expect run_command("better -n 0").stdout
+      .starts_with("Trace: 25 events, 6 blocks\nPeak:  760.0 MiB (796,917,760 bytes)")
+  })
+}
+
+test "the trace is never replaced, and a failed save is reported" with scenarios {
+  with_tool(() => {
+    write_file("batch.trace", batch)
+    expect run_command("batch.trace -o ./batch.trace").exit_code == 2
+    expect read_file("batch.trace") == batch.utf8_lossy()
+    expect run_command("batch.trace -o missing/better").exit_code == 3
   })
 }
