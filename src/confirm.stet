@@ -1,4 +1,5 @@
 // Holds a plan to its promises, by replaying the trace with and without its changes.
+import parallel
 import ./plan { Plan }
 import ./replay { Replay }
 import ./rewrite
@@ -9,8 +10,11 @@ pub data Outcome { recorded: Replay, rewritten: Replay, rewritten_events: List<E
 // Panics if a replay contradicts the plan, since that could only be a bug here.
 pub fn replay_plan(trace: Trace, plan: Plan) -> Outcome {
   rewritten_events = rewrite.apply(trace, plan.steps.map(step => step.change))
-  recorded = replay.run(trace.blocks, trace.events)
-  rewritten = replay.run(trace.blocks, rewritten_events)
+  (recorded, rewritten) = parallel.both_complete(
+    () => replay.run(trace.blocks, trace.events),
+    () => replay.run(trace.blocks, rewritten_events),
+  )
+
   if recorded.peak != plan.start.bytes or rewritten.peak != plan.final_peak().bytes {
     panic("the replay's peak isn't the predicted one")
   }

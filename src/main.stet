@@ -7,7 +7,7 @@ import ./confirm
 import ./plan
 import ./report
 import ./trace { Trace }
-import ./trace_text { Mistake, Parser }
+import ./trace_text { BadRow, Parser }
 
 // Finds the few lines to change that lower a traced program's memory peak most. Each row of the
 // trace is `alloc ADDRESS SIZE LINE`, `use ADDRESS LINE` or `free ADDRESS LINE`.
@@ -21,15 +21,9 @@ Options is cli.Cli {
   trace as "TRACE", changes as "-n --changes", out as "-o --out"
 }
 
-type BadRow { number: Int, mistake: Mistake }
-
 fn read_trace(path: Path?) -> Trace {
-  var parser = Parser(), number = 0
-  io.reader_or_stdin(path).each_line(row => {
-    number += 1
-    parser.add_row(row) catch mistake { fail BadRow { number, mistake } }
-  })
-
+  var parser = Parser()
+  io.reader_or_stdin(path).each_line(row => parser.add_row(row))
   parser.finish()
 }
 

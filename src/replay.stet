@@ -2,6 +2,8 @@
 import ./heap { BestFit }
 import ./trace { Block, Event }
 
+const prefetch_distance = 16
+
 pub data Replay {
   peak: Int,       // the most bytes that were live at once
   heap_size: Int,  // the most that the heap spanned, with padding and holes
@@ -13,7 +15,12 @@ pub data Replay {
 pub fn run(blocks: [Block], events: [Event]) -> Replay {
   var heap = BestFit(), starts = List<Int?>.filled(blocks.size, none)
   var live = 0, peak = 0, uses = 0
-  for event in events {
+  for at, event in events {
+    if events.get(at + prefetch_distance) is some(later) {
+      starts.prefetch(later.block)
+      if later.action is :free { blocks.prefetch(later.block) }
+    }
+
     edit start = starts[event.block]
     match event.action {
       :alloc => {

@@ -17,49 +17,88 @@ pub table Mistake | message: LogLine {
   too_many_bytes  | "the trace allocates more than 2^62 bytes in all"
 }
 
+pub data BadRow { number: Int, mistake: Mistake }
+
+// A row that's been read, but whose address hasn't been looked up yet.
+data Row { number: Int, action: Action, address: u64, size: Int, line: LineId }
+
+// Addresses are looked up a batch at a time. In a loop that does nothing else, the processor can
+// wait for several cache misses at once.
+const batch_size = 1024
+
 pub type Parser {
   trace: Trace = Trace(),
   live: Map<u64, BlockId> = Map(),
   line_ids: Map<List<u8>, LineId> = Map(),
+  batch: List<Row> = [],
+  rows_read: Int = 0,
 }
 
 pub fn Parser.new() -> Parser { Parser {} }
 
-pub fn Parser.finish(take self) -> Trace { take @trace }
-
-pub fn Parser.add_row(edit self, row: [u8]) fails Mistake {
+// A mistake may only be reported by a later call, or by `finish`. It's always the trace's first.
+pub fn Parser.add_row(edit self, row: [u8]) fails BadRow {
+  @rows_read += 1
   text = row.trim()
   if text.is_empty() or text[0] == '#' { return }
 
+  parsed = @parse_row(text) catch mistake {
+    @add_batch()
+    fail BadRow { number: @rows_read, mistake }
+  }
+
+  @batch.push(parsed)
+  if @batch.size == batch_size { @add_batch() }
+}
+
+pub fn Parser.finish(take self) -> Trace fails BadRow {
+  @add_batch()
+  take @trace
+}
+
+fn Parser.parse_row(edit self, text: [u8]) -> Row fails Mistake {
   (action_word, after_action) = cut_word(text)
   action = parse_action(action_word) else fail :unknown_action
   (address_word, rest) = cut_word(after_action)
   address = parse_address(address_word) else fail :bad_address
-  @add_event(action, address, rest) catch Overflow(overflow) {
-    fail match overflow {
-      :too_many_events => Mistake.too_many_events
-      :too_many_bytes => Mistake.too_many_bytes
-    }
+  if action is not :alloc {
+    return Row { number: @rows_read, action, address, size: 0, line: @line_named(rest) }
   }
+
+  (size_word, name) = cut_word(rest)
+  size = size_word.parse_digits(10) else fail :bad_size
+  Row { number: @rows_read, action, address, size, line: @line_named(name) }
 }
 
-fn Parser.add_event(edit self, action: Action, address: u64, rest: [u8]) {
-  match action {
+fn Parser.add_batch(edit self) fails BadRow {
+  for row in @batch {
+    if @live.get(row.address) is some(block) { @trace.blocks.prefetch(block) }
+  }
+
+  for row in @batch {
+    add_event(edit @trace, edit @live, row) catch e {
+      mistake = match e {
+        Mistake(mistake) => mistake
+        Overflow(:too_many_events) => Mistake.too_many_events
+        Overflow(:too_many_bytes) => Mistake.too_many_bytes
+      }
+
+      fail BadRow { number: row.number, mistake }
+    }
+  }
+
+  @batch.clear()
+}
+
+fn add_event(edit trace: Trace, edit live: Map<u64, BlockId>, row: Row) {
+  Row { address, size, line, .. } = row
+  match row.action {
     :alloc => {
-      (size_word, name) = cut_word(rest)
-      size = size_word.parse_digits(10) else fail Mistake.bad_size
-      line = @line_named(name)
-      if @live.has(address) { fail Mistake.already_live }
-      @live[address] = @trace.add_alloc(address, size, line)
+      if live.has(address) { fail Mistake.already_live }
+      live[address] = trace.add_alloc(address, size, line)
     }
-    :use => {
-      line = @line_named(rest)
-      @trace.add_use(@live.get(address) else fail Mistake.not_live, line)
-    }
-    :free => {
-      line = @line_named(rest)
-      @trace.add_free(@live.swap_remove(address) else fail Mistake.not_live, line)
-    }
+    :use => trace.add_use(live.get(address) else fail Mistake.not_live, line)
+    :free => trace.add_free(live.swap_remove(address) else fail Mistake.not_live, line)
   }
 }
 

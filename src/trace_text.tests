@@ -1,6 +1,13 @@
 import ./samples { parse }
 import ./trace { Block, Uses }
 
+fn first_bad_row(text: Str) -> BadRow? {
+  _ = parse(text) catch bad { return bad }
+  none
+}
+
+fn mistake_in(text: Str) -> Mistake? { first_bad_row(text)?.mistake }
+
 test "a block's life is read from its events" {
   trace = parse("""
     # An address can be used again once it's free.
@@ -33,27 +40,30 @@ test parse_address {
 }
 
 test "a row that can't be read is refused" {
-  expect parse("malloc 1 8 a") fails Mistake.unknown_action
-  expect parse("use") fails Mistake.bad_address
-  expect parse("alloc 1 -8 a") fails Mistake.bad_size
-  expect parse("alloc 1 9223372036854775808 a") fails Mistake.bad_size
-  expect parse("alloc 1 8") fails Mistake.no_line
-  expect parse("alloc 1 8 a\nfree 1") fails Mistake.no_line
+  expect mistake_in("malloc 1 8 a") == :unknown_action
+  expect mistake_in("use") == :bad_address
+  expect mistake_in("alloc 1 -8 a") == :bad_size
+  expect mistake_in("alloc 1 9223372036854775808 a") == :bad_size
+  expect mistake_in("alloc 1 8") == :no_line
+  expect mistake_in("alloc 1 8 a\nfree 1") == :no_line
 
   var parser = Parser()
-  expect parser.add_row(concat(["alloc 1 8 ", [0xff]])) fails Mistake.not_utf8
+  expect parser.add_row(concat(["alloc 1 8 ", [0xff]])) fails BadRow {
+    number: 1,
+    mistake: :not_utf8,
+  }
 }
 
 test "an event that can't have happened is refused" {
-  expect parse("use 1 a") fails Mistake.not_live
-  expect parse("alloc 1 8 a\nfree 1 b\nuse 1 c") fails Mistake.not_live
-  expect parse("alloc 1 8 a\nfree 1 b\nfree 1 b") fails Mistake.not_live
-  expect parse("alloc 1 8 a\nalloc 1 8 a") fails Mistake.already_live
+  expect mistake_in("use 1 a") == :not_live
+  expect mistake_in("alloc 1 8 a\nfree 1 b\nuse 1 c") == :not_live
+  expect mistake_in("alloc 1 8 a\nfree 1 b\nfree 1 b") == :not_live
+  expect mistake_in("alloc 1 8 a\nalloc 1 8 a") == :already_live
 }
 
 test "sizes can add up to 2^62, and no more" {
   expect parse("alloc 1 {1 << 62} a").blocks.size == 1
-  expect parse("alloc 1 {1 << 62} a\nalloc 2 1 a") fails Mistake.too_many_bytes
+  expect mistake_in("alloc 1 {1 << 62} a\nalloc 2 1 a") == :too_many_bytes
 }
 
 test "a trace is written as it was read" {
@@ -61,4 +71,10 @@ test "a trace is written as it was read" {
     "alloc 0xffffffffffffffff 8 é.c:1\nuse 0xffffffffffffffff in f\nalloc 0x0 0 in f\nfree 0x0 b\n"
   trace = parse(text)
   expect samples.text_of(trace, trace.events) == text
+}
+
+test "the first mistake is the one that's reported, wherever a batch ends" {
+  uses = each(0, batch_size - 3, batch_size - 2, batch_size - 1, 2 * batch_size)
+  text = "alloc 1 8 a\n" + "use 1 u\n".repeat(uses) + "free 2 f\nnonsense"
+  expect first_bad_row(text) == BadRow { number: uses + 2, mistake: :not_live }
 }
