@@ -46,6 +46,14 @@ pub fn stretch_after(block: Block, end: Time) -> Span? {
   Span { from: uses.last + 1, until: freed + 1 }
 }
 
+pub proof fn no_block_is_idle_at_a_use(trace: Trace, time: Time) {
+  require time < trace.events.size and trace.events[time].action is :use
+
+  spec block = trace.blocks[trace.events[time].block]
+  claim if stretch_before(block, trace.end()) is some(stretch) { stretch.until <= time }
+  claim if stretch_after(block, trace.end()) is some(stretch) { time < stretch.from }
+}
+
 pub fn change_before(trace: Trace, block: Block) -> Change {
   Change { line: trace.line_at(block.allocated), kind: :allocate_later }
 }

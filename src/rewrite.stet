@@ -3,9 +3,28 @@
 // This moves events and knows nothing of stretches or the curve, so that replaying what it returns
 // is a separate check on a plan.
 import ./idle { Change }
-import ./trace { Event, Trace }
+import ./trace { Block, Event, Trace }
+
+// Whether the block has been allocated, and not freed since, once these events have happened.
+pub spec fn is_live(events: [Event], block: Int) -> Bool {
+  last = events.last() else return false
+  if last.block == block and last.action is not :use { return last.action is :alloc }
+  is_live(events[..events.size - 1], block)
+}
+
+pub spec fn every_use_is_live(events: [Event]) -> Bool {
+  last = events.last() else return true
+  earlier = events[..events.size - 1]
+  every_use_is_live(earlier) and if last.action is :use { is_live(earlier, last.block) }
+}
+
+pub spec fn uses_in(events: [Event]) -> [Event] { events.filter(event => event.action is :use) }
 
 pub fn apply(trace: Trace, changes: [Change]) -> List<Event> {
+  // Whichever changes are made, each recorded use still happens, and finds its block live.
+  claim uses_in(result) == uses_in(trace.events)
+  claim every_use_is_live(result)
+
   var is_made = List.filled(idle.all_changes(trace).size, false)
   for change in changes { is_made[change.index()] = true }
 
@@ -20,9 +39,25 @@ pub fn apply(trace: Trace, changes: [Change]) -> List<Event> {
 // Which of a block's events are made by a line that changes.
 data Moves { alloc: Bool, free: Bool }
 
+// Whether the block should have been allocated before `time`, and has a use still to come.
+spec fn is_needed(block: Block, moved: Moves, time: Int) -> Bool {
+  block.uses is some(uses)
+    and (if moved.alloc { uses.first } else { block.allocated }) < time <= uses.last
+}
+
 fn move_events(trace: Trace, moves: [Moves]) -> List<Event> {
+  require moves.size == trace.blocks.size
+  claim uses_in(result) == uses_in(trace.events)
+  claim every_use_is_live(result)
+
   var events = List<Event>()
   for time, event in trace.events {
+    invariant uses_in(events) == uses_in(trace.events[..time])
+    invariant every_use_is_live(events)
+    invariant every id, each_block in trace.blocks {
+      if is_needed(each_block, moves[id], time) { is_live(events, id) }
+    }
+
     moved = moves[event.block]
     if not moved.alloc and not moved.free {
       events.push(event)

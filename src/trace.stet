@@ -36,6 +36,32 @@ pub type Trace {
   pub readonly lines: List<Text> = [],  // The names of source lines, in order of first appearance.
   total_bytes: ByteCount = 0,
 }
+  claim @events.size <= max_events
+
+  // Each block's times agree with the events, so its `uses` take in every recorded use.
+  claim every time, event in @events {
+    event.block < @blocks.size and allows(@blocks[event.block], event.action, time)
+  }
+  claim every id, block in @blocks {
+    has_event(@events, block.allocated, :alloc, id)
+      and if block.uses is some(uses) {
+        has_event(@events, uses.first, :use, id) and has_event(@events, uses.last, :use, id)
+      }
+  }
+
+spec fn allows(block: Block, action: Action, time: Int) -> Bool {
+  match action {
+    :alloc => time == block.allocated
+    :use => block.uses is some(uses) and block.allocated < uses.first <= time <= uses.last
+    :free => block.freed is some(freed)
+      and freed == time
+      and if block.uses is some(uses) { uses.last < time }
+  }
+}
+
+spec fn has_event(events: [Event], time: Int, action: Action, block: Int) -> Bool {
+  0 <= time < events.size and events[time].action == action and events[time].block == block
+}
 
 pub fn Trace.new() -> Trace { Trace {} }
 
