@@ -18,7 +18,11 @@ pub type Curve { tilts: List<Int>, pub readonly top: Int }
 pub spec fn Curve.size(self) -> Int { @tilts.size }
 
 // The live bytes at a time.
-pub spec fn Curve.level(self, time: Int) -> Int { @top - depth(@tilts, 0, @tilts.size, time) }
+pub spec fn Curve.level(self, time: Int) -> Int {
+  claim result <= @top
+
+  @top - depth(@tilts, 0, @tilts.size, time)
+}
 
 // The highest level before `until`, if the savings were subtracted from every level.
 pub spec fn Curve.top_without(self, savings: Profile, until: Int) -> Int {
@@ -43,7 +47,6 @@ pub fn Curve.new(levels: [Int]) -> Curve {
 // Returns the top, and the first time at which it's reached.
 pub fn Curve.peak(self) -> Peak {
   claim result.bytes == @top and result.time < @size() and @level(result.time) == @top
-  claim every time in 0..@size() { @level(time) <= @top }
   claim every time in 0..result.time { @level(time) < @top }
 
   var from = 0, until = @tilts.size

@@ -99,9 +99,17 @@ fn Tally.add(edit self, block: Block, stretch: Span) {
   }
 }
 
+pub spec fn largest_first(groups: [Group]) -> Bool {
+  every i in 0..groups.size {
+    every j in i..groups.size { groups[i].totals.area >= groups[j].totals.area }
+  }
+}
+
 // Returns a group for each change that would save something, with the largest area first. Equal
 // areas are in the order of their changes' indexes.
 pub fn find_groups(trace: Trace) -> List<Group> {
+  claim largest_first(result)
+
   end = trace.end()
   var tallies = all_changes(trace).map(change => Tally { change })
   for block in trace.blocks {
