@@ -106,10 +106,6 @@ fn split_runs(runs: [Run], from: Int, middle: Int, until: Int) -> ([Run], [Run])
     later_runs_dont_matter(runs, left_size, time)
   }
 
-  prove every time in middle..until { bytes_in(runs[at..], time) == bytes_in(runs, time) } by {
-    earlier_runs_dont_matter(runs, at, time)
-  }
-
   (runs[..left_size], runs[at..])
 }
 

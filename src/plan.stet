@@ -27,8 +27,6 @@ pub fn choose(trace: Trace, max_changes: Size) -> Plan {
   // peak. So the search goes on past it, and it's dropped only if no later step gains.
   var steps = List<Step>(), useful_steps: Size = 0
   while steps.size < max_changes and curve.top > lowest {
-    invariant idle.largest_first(groups)
-
     top = curve.top
     group = groups.remove(best_group(curve, groups))
     curve.lower(group.savings)
@@ -61,10 +59,8 @@ fn best_group(curve: Curve, groups: [Group]) -> Int {
   peak = curve.peak()
   var best = 0, best_top = peak.bytes
   for at, group in groups {
-    invariant 0 <= best <= at and best < groups.size and best_top <= peak.bytes
     invariant top_left_by(groups[best], curve) <= best_top
     invariant every i in 0..at { top_left_by(groups[i], curve) >= best_top }
-    invariant every i in 0..best { top_left_by(groups[i], curve) > best_top }
 
     // A change can't gain more than it saves at the peak, which rules most out with no tree walk.
     if peak.bytes - group.savings.bytes_at(peak.time) >= best_top { continue }

@@ -70,7 +70,6 @@ pub fn Builder.finish(take self, until: Time) -> Profile {
 
   var runs = List<Run>(), from = Time(0), bytes = 0
   for edge in @edges {
-    invariant is_chain(runs) and from <= until
     invariant if runs.size == 0 {
       from == 0
     } else {

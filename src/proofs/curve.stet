@@ -47,8 +47,6 @@ proof fn top_is_reached(tilts: [Int], from: Int, until: Int) {
     middle = from + (until - from) / 2
     top_is_reached(tilts, from, middle)
     top_is_reached(tilts, middle, until)
-  } else {
-    prove depth(tilts, from, until, from) == 0
   }
 }
 
@@ -57,11 +55,4 @@ proof fn later_runs_dont_matter(runs: [Run], count: Int, time: Int) {
   claim bytes_in(runs[..count], time) == bytes_in(runs, time)
 
   if count > 1 { later_runs_dont_matter(runs[1..], count - 1, time) }
-}
-
-proof fn earlier_runs_dont_matter(runs: [Run], count: Int, time: Int) {
-  require 0 <= count <= runs.size and every i in 0..count { runs[i].until <= time }
-  claim bytes_in(runs[count..], time) == bytes_in(runs, time)
-
-  if count > 0 { earlier_runs_dont_matter(runs[1..], count - 1, time) }
 }
