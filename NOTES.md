@@ -13,3 +13,15 @@
 4. I'm never given more changes than I asked for, or the same change twice.
 5. The heap replay never gives two live blocks the same bytes.
 6. A trace that makes no sense is refused, with the place of the mistake, and gets no advice.
+
+## Other rules
+- A line that both allocates and frees offers separate changes, and each counts toward the limit.
+- If changes tie on area too, the line that appears first in the trace wins. For one line, allocating later comes before freeing earlier, and that before adding a free.
+- Steps at the end of a plan that lower nothing are left out. A step that gains nothing is shown only if a later one gains.
+- A stretch's length is the number of events by which its allocation or free moves. One that's already next to its use isn't idle. Idle time between two uses doesn't count.
+- A peak's place is the first event that reaches it. Events are numbered from 1, as in the recorded trace, and comments don't count.
+- In the rewritten trace, a moved event keeps its line, an added free gets the line of the last use, and addresses are in hex.
+- The simulated heap is best fit, with 16-byte alignment and no headers. Its size doesn't affect the choice of changes, but the report warns if they make it larger.
+- A trace is refused at its first mistake, which includes using or freeing an address that isn't live, such as a recorded `free(NULL)`, and allocating one that is.
+- A trace can have up to 4 billion events, and allocate up to 2^62 bytes in all.
+- `--out` can't name the trace's own file.
