@@ -24,4 +24,4 @@
 - The simulated heap is best fit, with 16-byte alignment and no headers. Its size doesn't affect the choice of changes, but the report warns if they make it larger.
 - A trace is refused at its first mistake, which includes using or freeing an address that isn't live, such as a recorded `free(NULL)`, and allocating one that is.
 - A trace can have up to 4 billion events, and allocate up to 2^62 bytes in all.
-- `--out` can't name the trace's own file.
+- `--out` can't name the trace's own file, even if that's given as standard input. A trace that comes through a pipe has no file to protect.

@@ -28,12 +28,23 @@ fn read_trace(path: Path?) -> Trace {
 }
 
 fn would_replace_trace(options: Options) -> Bool {
-  trace = options.trace.path() else return false
   out = options.out else return false
-  io.is_same_file(trace, out.path())
+  if options.trace.path() is some(trace) { return io.is_same_file(trace, out.path()) }
+
+  // Standard input may be redirected from the same file. `Stdin.stat_file` would miss that if the
+  // file is partly read already, or is open for writing too. A terminal is fine for both jobs.
+  io.stat(out.path())?.kind == :file and io.is_same_file("/dev/stdin", out.path())
 }
 
 fn main() -> u8 {
+  // Nothing is saved over the trace, and a trace that's refused gets no advice.
+  claim before io.save_or_print(_, _) {
+    would_replace_trace returned false and read_trace returned _
+  }
+
+  claim before io.write_stdout(_) { read_trace returned _ }
+  claim never uses files except [would_replace_trace, read_trace, io.save_or_print]
+
   options = cli.read<Options>("lowpeak") catch e { return cli.report(e) }
   is_unsafe = would_replace_trace(options) catch e { return io.report(2, "lowpeak: {e}") }
   if is_unsafe {

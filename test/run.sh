@@ -26,6 +26,30 @@ printf 'use 1 a.c:2\n' > bad
 expect_exit 1 "$PROGRAM" bad
 expect_text err 'row 1: no live block'
 
+# The trace isn't replaced, however standard input comes from it.
+{ echo '# A comment, which a rewritten trace would lose.'; cat good; } > trace
+cp trace original
+ln -s trace link
+expect_refusal() {
+  expect_exit 2 "$PROGRAM" - --out "$1"
+  expect_text err '--out would replace the trace'
+  cmp trace original
+}
+
+expect_refusal trace < trace
+expect_refusal link < trace
+expect_refusal trace <> trace
+{ read -r comment; expect_refusal trace; } < trace
+
+# Another file can be replaced, and a device can be both the input and the output.
+echo stale > other
+expect_exit 0 "$PROGRAM" - --out other < trace
+expect_text other 'alloc 0x1 8 a.c:1'
+echo stale > other
+cat trace | expect_exit 0 "$PROGRAM" - --out other
+expect_text other 'alloc 0x1 8 a.c:1'
+expect_exit 0 "$PROGRAM" - --out /dev/null < /dev/null
+
 expect_exit 2 "$PROGRAM" missing
 expect_text err 'no such file or folder'
 
