@@ -89,8 +89,8 @@ pub fn apply(take rows: List<Row>, change: Edit) -> List<Row> {
   rows
 }
 
-// Each block's size times the number of events for which the change spares it, in the trace as it
-// was recorded. An event that's already next to its use doesn't move.
+// Each block's size times the length of its stretch, in the trace as it was recorded. That counts
+// the event that moves and those that it passes. An event that's next to its use doesn't move.
 fn area_of(rows: [Row], change: Edit) -> Int {
   rows_of(rows, change).sum(row => {
     allocated = first_of(rows, "alloc", row.block) else panic("every block is allocated")
