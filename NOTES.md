@@ -20,7 +20,7 @@
 - Steps at the end of a plan that lower nothing are left out. A step that gains nothing is shown only if a later one gains.
 - A stretch's length counts the allocation or free itself, and each event that it moves past, in the trace as it was recorded. So one that moves past one event is idle for 2. One that's already next to its use isn't idle at all, and no stretch has a length of 1. Idle time between two uses doesn't count.
 - A block that's never used is idle from its allocation through its free, both included. A block that's never freed is measured as if its free were one more event, after the trace's last.
-- A peak's place is the first event that reaches it. Events are numbered from 1, as in the recorded trace, and comments don't count.
+- A peak's place is the first event that reaches it. Events are numbered from 1, as in the recorded trace, and comments don't count. If a moved allocation reaches it, its place is the first use that the allocation moved to.
 - In the rewritten trace, a moved event keeps its line, an added free gets the line of the last use, and addresses are in hex.
 - The simulated heap is best fit, with 16-byte alignment and no headers. Its size doesn't affect the choice of changes, but the report warns if they make it larger.
 - A trace is refused at its first mistake, which includes using or freeing an address that isn't live, such as a recorded `free(NULL)`, and allocating one that is.

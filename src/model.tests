@@ -7,7 +7,7 @@ pub data Row { action: Text, block: Int, address: Int, size: Int, line: Text }
 // `kind` is "allocate_later", "free_earlier" or "add_free".
 pub data Edit { line: Text, kind: Text }
 
-pub data Choice { change: Edit, area: Int, peak: Int }
+pub data Choice { change: Edit, area: Int, peak: Int, place: Int }
 
 // Few addresses, lines and sizes make for many ties, and lines that both allocate and free.
 pub fn random_rows(seed: u32, count: Int) -> List<Row> {
@@ -58,6 +58,22 @@ fn first_of(rows: [Row], action: Str, block: Int) -> Int? {
 
 fn last_use(rows: [Row], block: Int) -> Int? {
   rows.find_last_where(row => row.action == "use" and row.block == block)
+}
+
+// The position in `recorded` of the first event to reach the peak of `rewritten`, which has these
+// changes. An allocation that has moved is placed at its first use.
+pub fn place_of_peak(recorded: [Row], rewritten: [Row], changes: [Edit]) -> Int {
+  peak = peak_of(rewritten)
+  if peak == 0 { return 0 }
+
+  var count = 1
+  while peak_of(rewritten[..count]) < peak { count += 1 }
+  row = rewritten[count - 1]
+  allocated = recorded.find(row) else panic("only an allocation raises the peak")
+  if not changes.has(Edit { line: row.line, kind: "allocate_later" }) { return allocated }
+
+  first = first_of(recorded, "use", row.block) else panic("an unused block would be dropped")
+  if first == allocated + 1 { allocated } else { first }
 }
 
 // The rows of the allocations or frees that a change is about.
@@ -124,7 +140,13 @@ pub fn greedy(recorded: [Row], limit: Int) -> List<Choice> {
   var edits = all_edits(recorded).filter(change => area_of(recorded, change) > 0)
   for _ in 0..limit {
     tried = edits.map(change => {
-      Choice { change, area: area_of(recorded, change), peak: peak_of(apply(rows, change)) }
+      rewritten = apply(rows, change)
+      Choice {
+        change,
+        area: area_of(recorded, change),
+        peak: peak_of(rewritten),
+        place: place_of_peak(recorded, rewritten, choices.map(choice => choice.change) + [change]),
+      }
     })
 
     best = tried.min_by(choice => (choice.peak, -choice.area)) else break

@@ -60,10 +60,11 @@ test "the plan is the model's" (seed: u32) {
   plan = choose(trace, limit)
   choices = plan.steps.map(step => {
     change = Edit { line: trace.lines[step.change.line], kind: step.change.kind.name }
-    Choice { change, area: Int(step.totals.area), peak: step.peak.bytes }
+    Choice { change, area: Int(step.totals.area), peak: step.peak.bytes, place: step.peak.time }
   })
 
   expect plan.start.bytes == model.peak_of(rows)
+  expect plan.start.time == model.place_of_peak(rows, rows, [])
   expect choices == model.greedy(rows, limit)
 
   var tightest = copy rows

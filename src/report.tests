@@ -37,6 +37,11 @@ test "a step with no gain says so, and a plan that's cut short says what more co
     .contains("No change is proposed.\nMore changes could bring it down to 0 bytes.")
 }
 
+test "a peak that a moved allocation reaches is placed at the block's first use" {
+  expect report_on("alloc 1 8 a\nalloc 2 4 b\nuse 2 u\nfree 2 f\nuse 1 first\nuse 1 last")
+    .contains("Gain:  4 bytes\n   Peak:  8 bytes at event 5, first\n")
+}
+
 test "a lower peak with a larger heap gets a warning" {
   // Freed early, block 1 leaves a hole that block 3 splits, so block 4 no longer fits there.
   text = """

@@ -45,9 +45,10 @@ test "any set of changes gives the model's trace, which still makes sense" (seed
 }
 
 // It's too long for the model's search, and makes a deeper tree.
-test "each step's peak is that of its rewritten trace" (seed: u32) {
-  trace = parse(model.text_of(model.random_rows(seed, 600)))
-  var changes = List<Change>()
+test "each step's peak, and its place, are those of its rewritten trace" (seed: u32) {
+  recorded = model.random_rows(seed, 600)
+  trace = parse(model.text_of(recorded))
+  var changes = List<Change>(), edits = List<Edit>(), rows = copy recorded
   for step in plan.choose(trace, 20).steps {
     changes.push(step.change)
     var live = 0, peak = 0
@@ -58,5 +59,11 @@ test "each step's peak is that of its rewritten trace" (seed: u32) {
     }
 
     expect step.peak.bytes == peak
+
+    made = Edit { line: trace.lines[step.change.line], kind: step.change.kind.name }
+    edits.push(made)
+    rows = model.apply(rows, made)
+    expect text_of(trace, apply(trace, changes)) == model.text_of(rows)
+    expect step.peak.time == model.place_of_peak(recorded, rows, edits)
   }
 }
