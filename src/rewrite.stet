@@ -3,59 +3,67 @@
 // This moves events and knows nothing of stretches or the curve, so that replaying what it returns
 // is a separate check on a plan.
 import ./idle { Change }
+import ./meaning { Stage, alloc_change, free_change, makes_sense, stage }
 import ./trace { Block, Event, Trace }
 
-// Whether the block has been allocated, and not freed since, once these events have happened.
-pub spec fn is_live(events: [Event], block: Int) -> Bool {
-  last = events.last() else return false
-  if last.block == block and last.action is not :use { return last.action is :alloc }
-  is_live(events[..events.size - 1], block)
-}
-
-pub spec fn every_use_is_live(events: [Event]) -> Bool {
-  last = events.last() else return true
-  earlier = events[..events.size - 1]
-  every_use_is_live(earlier) and if last.action is :use { is_live(earlier, last.block) }
-}
-
 pub spec fn uses_in(events: [Event]) -> [Event] { events.filter(event => event.action is :use) }
-
-pub fn apply(trace: Trace, changes: [Change]) -> List<Event> {
-  // Whichever changes are made, each recorded use still happens, and finds its block live.
-  claim uses_in(result) == uses_in(trace.events)
-  claim every_use_is_live(result)
-
-  var is_made = List.filled(idle.all_changes(trace).size, false)
-  for change in changes { is_made[change.index()] = true }
-
-  moves = trace.blocks.map(block => Moves {
-    alloc: is_made[idle.change_before(trace, block).index()],
-    free: is_made[idle.change_after(trace, block).index()],
-  })
-
-  move_events(trace, moves)
-}
 
 // Which of a block's events are made by a line that changes.
 data Moves { alloc: Bool, free: Bool }
 
-// Whether the block should have been allocated before `time`, and has a use still to come.
-spec fn is_needed(block: Block, moved: Moves, time: Int) -> Bool {
-  block.uses is some(uses)
-    and (if moved.alloc { uses.first } else { block.allocated }) < time <= uses.last
+spec fn moves_of(trace: Trace, changes: [Change], block: Block) -> Moves {
+  Moves {
+    alloc: changes.has(alloc_change(trace, block)),
+    free: changes.has(free_change(trace, block)),
+  }
 }
 
-fn move_events(trace: Trace, moves: [Moves]) -> List<Event> {
-  require moves.size == trace.blocks.size
-  claim uses_in(result) == uses_in(trace.events)
-  claim every_use_is_live(result)
+fn find_moves(trace: Trace, changes: [Change]) -> List<Moves> {
+  claim result.size == trace.blocks.size
+  claim every id, block in trace.blocks { result[id] == moves_of(trace, changes, block) }
 
+  var is_made = List.filled(idle.all_changes(trace).size, false)
+  for at, change in changes {
+    invariant every other: Change {
+      if other.index() < is_made.size { is_made[other.index()] == changes[..at].has(other) }
+    }
+
+    is_made[change.index()] = true
+  }
+
+  trace.blocks.map(block => Moves {
+    alloc: is_made[idle.change_before(trace, block).index()],
+    free: is_made[idle.change_after(trace, block).index()],
+  })
+}
+
+// Where a block should stand once the recorded events before `time` have been rewritten.
+spec fn stage_before(block: Block, moved: Moves, time: Int) -> Stage {
+  if moved.alloc and not (block.uses is some(uses) and uses.first < time) { return :unallocated }
+  if time <= block.allocated { return :unallocated }
+  if moved.free and block.uses is some(uses) and uses.last < time { return :freed }
+  if block.freed is some(freed) and freed < time { :freed } else { :live }
+}
+
+pub fn apply(trace: Trace, changes: [Change]) -> List<Event> {
+  // Whichever changes are made, each recorded use still happens, and finds its block live. A block
+  // is allocated at most once, and freed only while it's live.
+  claim uses_in(result) == uses_in(trace.events)
+  claim makes_sense(result)
+
+  // No block is leaked that wasn't before, and only a block that's never used can be dropped.
+  claim every id, block in trace.blocks {
+    (block.freed is none or stage(result, id) is not :live)
+      and (block.uses is none or stage(result, id) is not :unallocated)
+  }
+
+  moves = find_moves(trace, changes)
   var events = List<Event>()
   for time, event in trace.events {
     invariant uses_in(events) == uses_in(trace.events[..time])
-    invariant every_use_is_live(events)
+    invariant makes_sense(events)
     invariant every id, each_block in trace.blocks {
-      if is_needed(each_block, moves[id], time) { is_live(events, id) }
+      stage(events, id) == stage_before(each_block, moves[id], time)
     }
 
     moved = moves[event.block]

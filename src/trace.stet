@@ -47,6 +47,7 @@ pub type Trace {
       and if block.uses is some(uses) {
         has_event(@events, uses.first, :use, id) and has_event(@events, uses.last, :use, id)
       }
+      and if block.freed is some(freed) { has_event(@events, freed, :free, id) }
   }
 
 spec fn allows(block: Block, action: Action, time: Int) -> Bool {
@@ -54,7 +55,7 @@ spec fn allows(block: Block, action: Action, time: Int) -> Bool {
     :alloc => time == block.allocated
     :use => block.uses is some(uses) and block.allocated < uses.first <= time <= uses.last
     :free => block.freed is some(freed)
-      and freed == time
+      and block.allocated < freed == time
       and if block.uses is some(uses) { uses.last < time }
   }
 }
