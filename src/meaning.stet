@@ -47,3 +47,60 @@ pub spec fn free_change(trace: Trace, block: Block) -> Change {
   freed = block.freed else return change_at(trace, block.allocated, :add_free)
   change_at(trace, freed, :free_earlier)
 }
+
+spec fn rise(blocks: [Block], event: Event) -> Int {
+  size = blocks.get(event.block)?.size else 0
+  match event.action {
+    :alloc => size
+    :use => 0
+    :free => -size
+  }
+}
+
+// The bytes that are live once these events have happened.
+pub spec fn live_bytes(blocks: [Block], events: [Event]) -> Int {
+  events.sum(event => rise(blocks, event))
+}
+
+// The most bytes that are live at any point in these events.
+pub spec fn peak_of(blocks: [Block], events: [Event]) -> Int {
+  claim result >= live_bytes(blocks, events)
+
+  if events.is_empty() { return 0 }
+  max(peak_of(blocks, events[..events.size - 1]), live_bytes(blocks, events))
+}
+
+// Whether a block would be held at a time of the recorded trace, if these changes were made.
+pub spec fn is_held(trace: Trace, changes: [Change], block: Block, time: Int) -> Bool {
+  is_later = changes.has(alloc_change(trace, block))
+  is_earlier = changes.has(free_change(trace, block))
+  freed: Int = block.freed else trace.events.size
+  uses = block.uses else return not is_later and block.allocated <= time <= freed
+  (if is_later { uses.first } else { block.allocated }) <= time
+    and time <= (if is_earlier { Int(uses.last) } else { freed })
+}
+
+pub spec fn size_held(trace: Trace, changes: [Change], block: Block, time: Int) -> Int {
+  if is_held(trace, changes, block, time) { block.size } else { 0 }
+}
+
+pub spec fn bytes_held(trace: Trace, changes: [Change], time: Int) -> Int {
+  claim result >= 0
+
+  trace.blocks.sum(block => size_held(trace, changes, block, time))
+}
+
+pub spec fn most_held_before(trace: Trace, changes: [Change], until: Int) -> Int {
+  claim result >= 0
+  claim every time in 0..until { bytes_held(trace, changes, time) <= result }
+  claim until <= 0 or any time in 0..until { bytes_held(trace, changes, time) == result }
+
+  if until <= 0 { return 0 }
+  max(most_held_before(trace, changes, until - 1), bytes_held(trace, changes, until - 1))
+}
+
+// The peak if these changes were made. `rewrite.apply` proves that it's the peak of the rewritten
+// events, and `plan.choose` that it's the one that is predicted.
+pub spec fn peak_with(trace: Trace, changes: [Change]) -> Int {
+  most_held_before(trace, changes, trace.events.size)
+}

@@ -1,5 +1,6 @@
 // Runs events on a simulated heap, to see what they really need.
 import ./heap { BestFit }
+import ./meaning { live_bytes, peak_of }
 import ./trace { Block, Event }
 
 const prefetch_distance = 16
@@ -13,9 +14,13 @@ pub data Replay {
 // Panics if a block is used or freed while it isn't live, or allocated while it is. The parser
 // refuses such a trace, so only a faulty rewrite could do that.
 pub fn run(blocks: [Block], events: [Event]) -> Replay {
+  claim result.peak == peak_of(blocks, events)
+
   var heap = BestFit(), starts = List<Int?>.filled(blocks.size, none)
   var live = 0, peak = 0, uses = 0
   for at, event in events {
+    invariant live == live_bytes(blocks, events[..at]) and peak == peak_of(blocks, events[..at])
+
     if events.get(at + prefetch_distance) is some(later) {
       starts.prefetch(later.block)
       if later.action is :free { blocks.prefetch(later.block) }

@@ -2,8 +2,13 @@
 //
 // This moves events and knows nothing of stretches or the curve, so that replaying what it returns
 // is a separate check on a plan.
+part proofs/rewrite
+
 import ./idle { Change }
-import ./meaning { Stage, alloc_change, free_change, makes_sense, stage }
+import ./meaning {
+  Stage, alloc_change, free_change, makes_sense, stage, bytes_held, size_held, live_bytes,
+  most_held_before, peak_of, peak_with,
+}
 import ./trace { Block, Event, Trace }
 
 pub spec fn uses_in(events: [Event]) -> [Event] { events.filter(event => event.action is :use) }
@@ -37,19 +42,12 @@ fn find_moves(trace: Trace, changes: [Change]) -> List<Moves> {
   })
 }
 
-// Where a block should stand once the recorded events before `time` have been rewritten.
-spec fn stage_before(block: Block, moved: Moves, time: Int) -> Stage {
-  if moved.alloc and not (block.uses is some(uses) and uses.first < time) { return :unallocated }
-  if time <= block.allocated { return :unallocated }
-  if moved.free and block.uses is some(uses) and uses.last < time { return :freed }
-  if block.freed is some(freed) and freed < time { :freed } else { :live }
-}
-
 pub fn apply(trace: Trace, changes: [Change]) -> List<Event> {
   // Whichever changes are made, each recorded use still happens, and finds its block live. A block
   // is allocated at most once, and freed only while it's live.
   claim uses_in(result) == uses_in(trace.events)
   claim makes_sense(result)
+  claim peak_of(trace.blocks, result) == peak_with(trace, changes)
 
   // No block is leaked that wasn't before, and only a block that's never used can be dropped.
   claim every id, block in trace.blocks {
@@ -66,6 +64,10 @@ pub fn apply(trace: Trace, changes: [Change]) -> List<Event> {
       stage(events, id) == stage_before(each_block, moves[id], time)
     }
 
+    invariant live_bytes(trace.blocks, events) == bytes_before(trace, changes, time)
+    invariant peak_of(trace.blocks, events) == most_held_before(trace, changes, time)
+
+    proof only_one_block_changes(trace, changes, time)
     moved = moves[event.block]
     if not moved.alloc and not moved.free {
       events.push(event)
