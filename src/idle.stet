@@ -4,7 +4,8 @@
 // A block is held from the event that allocates it through the one that frees it, or through the
 // trace's end. Its idle stretches lie on either side of its uses and never overlap, so what one
 // change saves doesn't depend on which others are made.
-import ./profile { Builder, Profile, Span }
+import ./meaning { area_saved, bytes_saved, idle_length, longest_idle, size_saved }
+import ./profile { Builder, Profile, Span, bytes_in }
 import ./trace { Block, LineId, Time, Trace }
 
 pub type Kind =
@@ -26,6 +27,25 @@ pub data Totals {
 }
 
 pub data Group { change: Change, totals: Totals, savings: Profile }
+
+// Whether these are the totals of the stretches that a change would end in these blocks.
+pub spec fn are_totals_of(totals: Totals, trace: Trace, change: Change, blocks: [Block]) -> Bool {
+  totals.area == area_saved(trace, change, blocks)
+    and totals.blocks == blocks.count(block => idle_length(trace, change, block) > 0)
+    and totals.unused_blocks
+      == blocks.count(block => idle_length(trace, change, block) > 0 and block.uses is none)
+    and totals.bytes
+      == blocks.sum(block => if idle_length(trace, change, block) > 0 { block.size } else { 0 })
+    and totals.longest == longest_idle(trace, change, blocks)
+}
+
+// Whether a group's totals and savings are those of the trace's blocks.
+pub spec fn is_group_of(group: Group, trace: Trace) -> Bool {
+  are_totals_of(group.totals, trace, group.change, trace.blocks)
+    and every time in 0..=trace.events.size {
+      bytes_in(group.savings.runs, time) == bytes_saved(trace, group.change, trace.blocks, time)
+    }
+}
 
 pub fn held(block: Block, end: Time) -> Span {
   Span { from: block.allocated, until: (block.freed else end) + 1 }
@@ -70,6 +90,9 @@ pub fn Change.index(self) -> Int { Int(@line) * Kind.all.size + Int(@kind) }
 
 // Lists every change that can be named in a trace, at its index.
 pub fn all_changes(trace: Trace) -> List<Change> {
+  claim result.size == trace.lines.size * Kind.all.size
+  claim every index, change in result { change.index() == index }
+
   kinds = Kind.all.size
   List.filled_by(trace.lines.size * kinds, index => Change {
     line: LineId(index / kinds),
@@ -85,6 +108,8 @@ type Tally {
 }
 
 fn Tally.add(edit self, block: Block, stretch: Span) {
+  proved require stretch.from <= stretch.until
+
   length = Int(stretch.until - stretch.from)
   @totals.blocks += 1
   @totals.unused_blocks += Int(block.uses is none)
@@ -105,14 +130,37 @@ pub spec fn largest_first(groups: [Group]) -> Bool {
   }
 }
 
-// Returns a group for each change that would save something, with the largest area first. Equal
-// areas are in the order of their changes' indexes.
-pub fn find_groups(trace: Trace) -> List<Group> {
-  claim largest_first(result)
+pub spec fn have_different_changes(groups: [Group]) -> Bool {
+  every i in 0..groups.size {
+    every j in 0..groups.size { i == j or groups[i].change != groups[j].change }
+  }
+}
+
+spec fn is_tally_of(tally: Tally, trace: Trace, blocks: [Block]) -> Bool {
+  are_totals_of(tally.totals, trace, tally.change, blocks) and every time in 0..=trace.events.size {
+    tally.savings.total_at(time) == bytes_saved(trace, tally.change, blocks, time)
+  }
+}
+
+// Returns a tally for each of `all_changes`.
+fn tally_stretches(trace: Trace) -> List<Tally> {
+  claim every index, tally in result {
+    tally.change.index() == index and is_tally_of(tally, trace, trace.blocks)
+  }
+
+  claim every change: Change {
+    change.index() < result.size or area_saved(trace, change, trace.blocks) == 0
+  }
 
   end = trace.end()
   var tallies = all_changes(trace).map(change => Tally { change })
-  for block in trace.blocks {
+  for id, block in trace.blocks {
+    invariant every index, tally in tallies { tally.change.index() == index }
+    invariant every tally in tallies { is_tally_of(tally, trace, trace.blocks[..id]) }
+    invariant every change: Change {
+      change.index() < tallies.size or area_saved(trace, change, trace.blocks[..id]) == 0
+    }
+
     if stretch_before(block, end) is some(stretch) {
       tallies[change_before(trace, block).index()].add(block, stretch)
     }
@@ -122,12 +170,47 @@ pub fn find_groups(trace: Trace) -> List<Group> {
     }
   }
 
+  tallies
+}
+
+// Returns a group for each change that would save something, with the largest area first. Equal
+// areas are in the order of their changes' indexes.
+pub fn find_groups(trace: Trace) -> List<Group> {
+  claim every group in result { is_group_of(group, trace) and group.totals.area > 0 }
+  claim every change: Change {
+    area_saved(trace, change, trace.blocks) <= 0 or any group in result { group.change == change }
+  }
+
+  claim have_different_changes(result)
+  claim largest_first(result)
+
   var groups = List<Group>()
-  for tally in take tallies {
+  var tallies = tally_stretches(trace)
+  spec all = tallies
+  for at, tally in take tallies {
+    invariant every group in groups {
+      is_group_of(group, trace) and group.totals.area > 0 and group.change.index() < at
+    }
+
+    invariant every index in 0..at {
+      all[index].totals.area <= 0 or any group in groups { group.change == all[index].change }
+    }
+
+    invariant have_different_changes(groups)
+
     Tally { change, totals, savings, .. } = take tally
     if totals.area > 0 {
-      groups.push(Group { change, totals, savings: savings.finish(end + 1) })
+      groups.push(Group { change, totals, savings: savings.finish(trace.end() + 1) })
     }
+  }
+
+  prove every change: Change {
+    if area_saved(trace, change, trace.blocks) > 0 {
+      any group in groups { group.change == change }
+    }
+  } by {
+    prove all[change.index()].change == change
+    prove all[change.index()].totals.area > 0
   }
 
   groups.sort_with((a, b) => a.totals.area > b.totals.area)

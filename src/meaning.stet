@@ -104,3 +104,44 @@ pub spec fn most_held_before(trace: Trace, changes: [Change], until: Int) -> Int
 pub spec fn peak_with(trace: Trace, changes: [Change]) -> Int {
   most_held_before(trace, changes, trace.events.size)
 }
+
+// The length of a stretch whose allocation or free moves past this many events.
+spec fn length_past(events: Int) -> Int {
+  if events > 0 { events + 1 } else { 0 }
+}
+
+// The length of the idle stretch that a change would end in a block, or 0 if there's none.
+pub spec fn idle_length(trace: Trace, change: Change, block: Block) -> Int {
+  freed: Int = block.freed else trace.events.size
+  if change == alloc_change(trace, block) {
+    uses = block.uses else return freed - block.allocated + 1
+    return length_past(uses.first - block.allocated - 1)
+  }
+
+  if change == free_change(trace, block) and block.uses is some(uses) {
+    return length_past(freed - uses.last - 1)
+  }
+
+  0
+}
+
+// A block's size if it's idle at a time and the change would end that, and otherwise 0.
+pub spec fn size_saved(trace: Trace, change: Change, block: Block, time: Int) -> Int {
+  if idle_length(trace, change, block) == 0 { return 0 }
+  size_held(trace, [], block, time) - size_held(trace, [change], block, time)
+}
+
+pub spec fn bytes_saved(trace: Trace, change: Change, blocks: [Block], time: Int) -> Int {
+  blocks.sum(block => size_saved(trace, change, block, time))
+}
+
+pub spec fn area_saved(trace: Trace, change: Change, blocks: [Block]) -> Int {
+  blocks.sum(block => block.size * idle_length(trace, change, block))
+}
+
+pub spec fn longest_idle(trace: Trace, change: Change, blocks: [Block]) -> Int {
+  claim result >= 0
+
+  last = blocks.last() else return 0
+  max(longest_idle(trace, change, blocks[..blocks.size - 1]), idle_length(trace, change, last))
+}

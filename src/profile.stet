@@ -54,9 +54,26 @@ data Edge { time: Time, rise: Int }
 // Adds up spans of bytes, which may overlap and come in any order.
 pub type Builder { edges: List<Edge> = [] }
 
-pub fn Builder.new() -> Builder { Builder {} }
+spec fn rise_by(edges: [Edge], time: Int) -> Int {
+  edges.sum(edge => if edge.time <= time { edge.rise } else { 0 })
+}
+
+// The bytes of all the spans so far that take in a time.
+pub spec fn Builder.total_at(self, time: Int) -> Int { rise_by(@edges, time) }
+
+pub fn Builder.new() -> Builder {
+  claim every time: Time { result.total_at(time) == 0 }
+
+  Builder {}
+}
 
 pub fn Builder.add(edit self, span: Span, bytes: Int) {
+  proved require span.from <= span.until
+  claim every time: Time {
+    @total_at(time)
+      == (old self).total_at(time) + if span.from <= time < span.until { bytes } else { 0 }
+  }
+
   @edges.push(Edge { time: span.from, rise: bytes })
   @edges.push(Edge { time: span.until, rise: -bytes })
 }
@@ -65,19 +82,31 @@ pub fn Builder.add(edit self, span: Span, bytes: Int) {
 pub fn Builder.finish(take self, until: Time) -> Profile {
   require until > 0
   claim result.until == until
+  claim every time in 0..until { bytes_in(result.runs, time) == (old self).total_at(time) }
 
   @edges.sort_by_int(edge => edge.time)
 
   var runs = List<Run>(), from = Time(0), bytes = 0
-  for edge in @edges {
+  for at, edge in @edges {
     invariant if runs.size == 0 {
       from == 0
     } else {
       covers(runs, 0, from) and runs[runs.size - 1].until == from
     }
 
+    invariant every earlier in @edges[..at] { earlier.time <= from }
+    invariant every later in @edges[at..] { later.time >= from }
+    invariant bytes == @edges[..at].sum(earlier => earlier.rise)
+    invariant every run in runs {
+      every time in run.from..run.until { run.bytes == rise_by(@edges, time) }
+    }
+
     if edge.time > until { panic("a span goes beyond its profile") }
     if edge.time > from {
+      prove every time in from..edge.time { rise_by(@edges, time) == bytes } by {
+        only_earlier_edges_count(@edges, at, time)
+      }
+
       runs.push(Run { from, until: edge.time, bytes })
       from = edge.time
     }
@@ -85,8 +114,31 @@ pub fn Builder.finish(take self, until: Time) -> Profile {
     bytes += edge.rise
   }
 
+  prove every time in from..until { rise_by(@edges, time) == bytes } by {
+    only_earlier_edges_count(@edges, @edges.size, time)
+  }
+
   if from < until { runs.push(Run { from, until, bytes }) }
+  prove every time in 0..until { bytes_in(runs, time) == rise_by(@edges, time) } by {
+    some_run_has(runs, time)
+  }
+
   Profile { runs, until }
+}
+
+proof fn only_earlier_edges_count(edges: [Edge], count: Int, time: Int) {
+  require 0 <= count <= edges.size
+  require every i, edge in edges { (edge.time <= time) == (i < count) }
+  claim rise_by(edges, time) == edges[..count].sum(edge => edge.rise)
+}
+
+proof fn some_run_has(runs: [Run], time: Int) {
+  require runs.size > 0 and is_chain(runs) and runs[0].from <= time < runs[runs.size - 1].until
+  claim any run in runs {
+    run.from <= time < run.until and run.bytes == bytes_in(runs, time)
+  }
+
+  if time >= runs[0].until { some_run_has(runs[1..], time) }
 }
 
 test "a profile is the sum of its spans" (spans: List<(u8, u8, u8)>) {
