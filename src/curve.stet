@@ -24,6 +24,12 @@ pub spec fn Curve.level(self, time: Int) -> Int {
   @top - depth(@tilts, 0, @tilts.size, time)
 }
 
+pub proof fn Curve.top_is_a_level(self) {
+  claim any time in 0..@size() { @level(time) == @top }
+
+  top_is_reached(@tilts, 0, @tilts.size)
+}
+
 // The highest level before `until`, if the savings were subtracted from every level.
 pub spec fn Curve.top_without(self, savings: Profile, until: Int) -> Int {
   require until > 0

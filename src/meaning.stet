@@ -145,3 +145,18 @@ pub spec fn longest_idle(trace: Trace, change: Change, blocks: [Block]) -> Int {
   last = blocks.last() else return 0
   max(longest_idle(trace, change, blocks[..blocks.size - 1]), idle_length(trace, change, last))
 }
+
+// A block's share of the memory curve: its recorded life, less the stretches that have been ended.
+pub spec fn size_on_curve(trace: Trace, changes: [Change], block: Block, time: Int) -> Int {
+  before = alloc_change(trace, block)
+  after = free_change(trace, block)
+  size_held(trace, [], block, time)
+    - (if changes.has(before) { size_saved(trace, before, block, time) } else { 0 })
+    - (if changes.has(after) { size_saved(trace, after, block, time) } else { 0 })
+}
+
+// The memory curve if these changes were made. It differs from `bytes_held` only in that an event
+// that's already next to its use keeps its own time.
+pub spec fn level(trace: Trace, changes: [Change], time: Int) -> Int {
+  trace.blocks.sum(block => size_on_curve(trace, changes, block, time))
+}

@@ -1,8 +1,11 @@
 // Chooses changes greedily, one step at a time.
+part proofs/plan
+
 import ./curve { Curve, Peak }
 import ./idle { Change, Group, Totals }
+import ./meaning { bytes_held, bytes_saved, level, peak_with, size_held, size_on_curve }
 import ./profile { Span }
-import ./trace { Block, Trace }
+import ./trace { Block, Time, Trace }
 
 // A change, and the peak that takes over once it and all earlier ones are made.
 pub data Step { change: Change, totals: Totals, peak: Peak }
@@ -15,21 +18,61 @@ pub data Plan {
 
 pub fn Plan.final_peak(self) -> Peak { @steps.last()?.peak else @start }
 
+pub spec fn changes_in(steps: [Step]) -> [Change] { steps.map(step => step.change) }
+
+// Whether this is the peak once these changes are made, at the first time that the curve reaches
+// it.
+pub spec fn is_peak_with(peak: Peak, trace: Trace, changes: [Change]) -> Bool {
+  peak.bytes == peak_with(trace, changes)
+    and level(trace, changes, peak.time) == peak.bytes
+    and every time in 0..peak.time { level(trace, changes, time) < peak.bytes }
+}
+
+// Whether a step is a change that hasn't been made yet, with its true totals and peak.
+pub spec fn is_step_after(step: Step, trace: Trace, made: [Change]) -> Bool {
+  not made.has(step.change)
+    and idle.are_totals_of(step.totals, trace, step.change, trace.blocks)
+    and is_peak_with(step.peak, trace, made + [step.change])
+}
+
 pub fn choose(trace: Trace, max_changes: Size) -> Plan {
   claim result.steps.size <= max_changes
+  claim every later in 0..result.steps.size {
+    every earlier in 0..later { result.steps[earlier].change != result.steps[later].change }
+  }
 
-  lowest = Curve(levels(trace, in_use)).top
-  var curve = Curve(levels(trace, block => idle.held(block, trace.end())))
+  claim is_peak_with(result.start, trace, [])
+  claim every at, step in result.steps {
+    is_step_after(step, trace, changes_in(result.steps[..at]))
+  }
+
+  lowest = Curve(levels(trace, :in_use)).top
+  var curve = Curve(levels(trace, :held))
   var groups = idle.find_groups(trace)
   start = curve.peak()
+  proof curve_starts_as_recorded(trace)
+  proof top_is_the_peak(curve, trace, [])
 
   // A step that gains nothing may clear the way for one that does, as when two moments tie for the
   // peak. So the search goes on past it, and it's dropped only if no later step gains.
   var steps = List<Step>(), useful_steps: Size = 0
   while steps.size < max_changes and curve.top > lowest {
+    invariant is_curve_with(curve, trace, changes_in(steps))
+    invariant are_groups_left(groups, trace, changes_in(steps))
+    invariant idle.largest_first(groups)
+    invariant every at, step in steps { is_step_after(step, trace, changes_in(steps[..at])) }
+
+    spec made = changes_in(steps)
     top = curve.top
     group = groups.remove(best_group(curve, groups))
     curve.lower(group.savings)
+    prove every time in 0..curve.size() {
+      curve.level(time) == level(trace, made + [group.change], time)
+    } by {
+      one_more_change(trace, made, group.change, time)
+    }
+
+    proof top_is_the_peak(curve, trace, made + [group.change])
     steps.push(Step { change: group.change, totals: group.totals, peak: curve.peak() })
     if curve.top < top { useful_steps = steps.size }
   }
@@ -72,21 +115,40 @@ fn best_group(curve: Curve, groups: [Group]) -> Int {
   best
 }
 
-fn in_use(block: Block) -> Span? {
+// A block's life as it was recorded, or just from its first use through its last.
+type Life = held | in_use
+
+fn Life.span(self, block: Block, end: Time) -> Span? {
+  if self is :held { return idle.held(block, end) }
   uses = try block.uses
   Span { from: uses.first, until: uses.last + 1 }
 }
 
-// Returns the live bytes at each time through the trace's end, if blocks lived for these spans.
-fn levels(trace: Trace, life: fn(Block) -> Span?) -> List<Int> {
+// Returns the live bytes at each time through the trace's end, if blocks had this life.
+fn levels(trace: Trace, life: Life) -> List<Int> {
+  claim result.size == trace.events.size + 1
+  claim every time, bytes in result { bytes == bytes_during(trace, life, trace.blocks, time) }
+
   var result = List.filled(trace.events.size + 2, 0)
-  for block in trace.blocks {
-    span = life(block) else continue
+  for id, block in trace.blocks {
+    invariant every time in 0..=trace.events.size {
+      result[..time + 1].sum() == bytes_during(trace, life, trace.blocks[..id], time)
+    }
+
+    span = life.span(block, trace.end()) else continue
     result[span.from] += block.size
     result[span.until] -= block.size
   }
 
+  spec rises = result
   _ = result.pop()
-  for time in 1..result.size { result[time] += result[time - 1] }
+  for time in 1..result.size {
+    invariant every i, bytes in result {
+      bytes == if i < time { rises[..i + 1].sum() } else { rises[i] }
+    }
+
+    result[time] += result[time - 1]
+  }
+
   result
 }
