@@ -3,8 +3,10 @@ part proofs/plan
 
 import ./curve { Curve, Peak }
 import ./idle { Change, Group, Totals }
-import ./meaning { bytes_held, bytes_saved, level, peak_with, size_held, size_on_curve }
-import ./profile { Span }
+import ./meaning {
+  area_saved, idle_length, bytes_held, bytes_saved, level, peak_with, size_held, size_on_curve,
+}
+import ./profile { Span, bytes_in }
 import ./trace { Block, Time, Trace }
 
 // A change, and the peak that takes over once it and all earlier ones are made.
@@ -35,6 +37,17 @@ pub spec fn is_step_after(step: Step, trace: Trace, made: [Change]) -> Bool {
     and is_peak_with(step.peak, trace, made + [step.change])
 }
 
+// Whether no other change would leave a lower peak, or an equal one and save more area.
+pub spec fn is_best_change(change: Change, trace: Trace, made: [Change]) -> Bool {
+  every other: Change {
+    peak_with(trace, made + [change]) <= peak_with(trace, made + [other])
+      and if peak_with(trace, made + [change]) == peak_with(trace, made + [other])
+          and not made.has(other) {
+            area_saved(trace, change, trace.blocks) >= area_saved(trace, other, trace.blocks)
+          }
+  }
+}
+
 pub fn choose(trace: Trace, max_changes: Size) -> Plan {
   claim result.steps.size <= max_changes
   claim every later in 0..result.steps.size {
@@ -44,6 +57,10 @@ pub fn choose(trace: Trace, max_changes: Size) -> Plan {
   claim is_peak_with(result.start, trace, [])
   claim every at, step in result.steps {
     is_step_after(step, trace, changes_in(result.steps[..at]))
+  }
+
+  claim every at, step in result.steps {
+    is_best_change(step.change, trace, changes_in(result.steps[..at]))
   }
 
   lowest = Curve(levels(trace, :in_use)).top
@@ -61,10 +78,16 @@ pub fn choose(trace: Trace, max_changes: Size) -> Plan {
     invariant are_groups_left(groups, trace, changes_in(steps))
     invariant idle.largest_first(groups)
     invariant every at, step in steps { is_step_after(step, trace, changes_in(steps[..at])) }
+    invariant has_every_group(groups, trace, changes_in(steps))
+    invariant every at, step in steps {
+      is_best_change(step.change, trace, changes_in(steps[..at]))
+    }
 
     spec made = changes_in(steps)
     top = curve.top
-    group = groups.remove(best_group(curve, groups))
+    best = best_group(curve, groups)
+    proof best_group_is_best_change(curve, trace, made, groups, best)
+    group = groups.remove(best)
     curve.lower(group.savings)
     prove every time in 0..curve.size() {
       curve.level(time) == level(trace, made + [group.change], time)
@@ -85,19 +108,21 @@ spec fn top_left_by(group: Group, curve: Curve) -> Int {
   curve.top_without(group.savings, curve.size())
 }
 
+// Whether no other group would leave a lower top, or an equal one and save more area.
+spec fn is_best_of(best: Group, groups: [Group], curve: Curve) -> Bool {
+  every other in groups {
+    top_left_by(best, curve) <= top_left_by(other, curve)
+      and if top_left_by(best, curve) == top_left_by(other, curve) {
+        best.totals.area >= other.totals.area
+      }
+  }
+}
+
 // Returns the position of the first group that leaves the lowest top.
 fn best_group(curve: Curve, groups: [Group]) -> Int {
   require groups.size > 0
   proved require idle.largest_first(groups)
-  claim 0 <= result < groups.size
-
-  // No other group would leave a lower top, or an equal one and save more area.
-  claim every other in groups {
-    top_left_by(groups[result], curve) <= top_left_by(other, curve)
-      and if top_left_by(groups[result], curve) == top_left_by(other, curve) {
-        groups[result].totals.area >= other.totals.area
-      }
-  }
+  claim 0 <= result < groups.size and is_best_of(groups[result], groups, curve)
 
   peak = curve.peak()
   var best = 0, best_top = peak.bytes

@@ -82,6 +82,111 @@ proof fn curve_starts_as_recorded(trace: Trace) {
 // Whether these are the groups of changes that haven't been made.
 spec fn are_groups_left(groups: [Group], trace: Trace, made: [Change]) -> Bool {
   idle.have_different_changes(groups) and every group in groups {
-    idle.is_group_of(group, trace) and not made.has(group.change)
+    idle.is_group_of(group, trace) and group.totals.area > 0 and not made.has(group.change)
+  }
+}
+
+spec fn has_every_group(groups: [Group], trace: Trace, made: [Change]) -> Bool {
+  every change: Change {
+    made.has(change)
+      or area_saved(trace, change, trace.blocks) <= 0
+      or any group in groups { group.change == change }
+  }
+}
+
+proof fn higher_curve_higher_peak(trace: Trace, a: [Change], b: [Change]) {
+  require every time in 0..=trace.events.size { level(trace, a, time) >= level(trace, b, time) }
+  claim peak_with(trace, a) >= peak_with(trace, b)
+
+  prove every time in 0..trace.events.size {
+    bytes_held(trace, b, time) <= peak_with(trace, a)
+  } by {
+    curve_follows_held(trace, a, time)
+    curve_follows_held(trace, b, time)
+  }
+}
+
+proof fn no_area_no_savings(trace: Trace, change: Change, blocks: [Block], time: Int) {
+  require every block in blocks { idle_length(trace, change, block) >= 0 }
+  claim area_saved(trace, change, blocks) >= 0
+  claim if area_saved(trace, change, blocks) == 0 { bytes_saved(trace, change, blocks, time) == 0 }
+
+  if blocks.size > 0 {
+    no_area_no_savings(trace, change, blocks[..blocks.size - 1], time)
+  }
+}
+
+// A change that's been made, or saves no area, doesn't lower the peak.
+proof fn no_group_no_gain(trace: Trace, made: [Change], change: Change) {
+  require made.has(change) or area_saved(trace, change, trace.blocks) <= 0
+  claim peak_with(trace, made + [change]) >= peak_with(trace, made)
+
+  prove every time in 0..=trace.events.size {
+    level(trace, made + [change], time) >= level(trace, made, time)
+  } by {
+    one_more_change(trace, made, change, time)
+    no_area_no_savings(trace, change, trace.blocks, time)
+  }
+
+  higher_curve_higher_peak(trace, made + [change], made)
+}
+
+proof fn more_changes_never_raise_the_peak(trace: Trace, made: [Change], change: Change) {
+  claim peak_with(trace, made + [change]) <= peak_with(trace, made)
+
+  prove every time in 0..trace.events.size {
+    bytes_held(trace, made + [change], time) <= bytes_held(trace, made, time)
+  } by {
+    sum_le(
+      trace.blocks,
+      block => size_held(trace, made + [change], block, time),
+      block => size_held(trace, made, block, time),
+    )
+  }
+}
+
+proof fn top_left_is_the_next_peak(curve: Curve, trace: Trace, made: [Change], group: Group) {
+  require is_curve_with(curve, trace, made)
+  require idle.is_group_of(group, trace) and not made.has(group.change)
+  claim top_left_by(group, curve) == peak_with(trace, made + [group.change])
+
+  changes = made + [group.change]
+  prove every time in 0..curve.size() {
+    bytes_held(trace, changes, time)
+      <= curve.level(time) - bytes_in(group.savings.runs, time)
+      <= peak_with(trace, changes)
+  } by {
+    one_more_change(trace, made, group.change, time)
+    curve_follows_held(trace, changes, time)
+  }
+}
+
+// The best of the groups is the best of all changes, since those that have no group gain nothing.
+proof fn best_group_is_best_change(
+  curve: Curve,
+  trace: Trace,
+  made: [Change],
+  groups: [Group],
+  best: Int,
+) {
+  require is_curve_with(curve, trace, made)
+  require are_groups_left(groups, trace, made) and has_every_group(groups, trace, made)
+  require 0 <= best < groups.size and is_best_of(groups[best], groups, curve)
+  claim is_best_change(groups[best].change, trace, made)
+
+  chosen = groups[best].change
+  more_changes_never_raise_the_peak(trace, made, chosen)
+  prove every group in groups {
+    top_left_by(group, curve) == peak_with(trace, made + [group.change])
+  } by {
+    top_left_is_the_next_peak(curve, trace, made, group)
+  }
+
+  prove every other: Change {
+    if made.has(other) or area_saved(trace, other, trace.blocks) <= 0 {
+      peak_with(trace, made + [other]) >= peak_with(trace, made)
+    }
+  } by {
+    no_group_no_gain(trace, made, other)
   }
 }
