@@ -160,3 +160,9 @@ pub spec fn size_on_curve(trace: Trace, changes: [Change], block: Block, time: I
 pub spec fn level(trace: Trace, changes: [Change], time: Int) -> Int {
   trace.blocks.sum(block => size_on_curve(trace, changes, block, time))
 }
+
+pub spec fn has_every_change(trace: Trace, changes: [Change]) -> Bool {
+  every block in trace.blocks {
+    changes.has(alloc_change(trace, block)) and changes.has(free_change(trace, block))
+  }
+}

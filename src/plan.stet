@@ -4,7 +4,8 @@ part proofs/plan
 import ./curve { Curve, Peak }
 import ./idle { Change, Group, Totals }
 import ./meaning {
-  area_saved, idle_length, bytes_held, bytes_saved, level, peak_with, size_held, size_on_curve,
+  area_saved, has_every_change, idle_length, bytes_held, bytes_saved, level, peak_with, size_held,
+  size_on_curve,
 }
 import ./profile { Span, bytes_in }
 import ./trace { Block, Time, Trace }
@@ -48,6 +49,22 @@ pub spec fn is_best_change(change: Change, trace: Trace, made: [Change]) -> Bool
   }
 }
 
+pub spec fn no_change_gains(trace: Trace, made: [Change]) -> Bool {
+  every other: Change { peak_with(trace, made + [other]) >= peak_with(trace, made) }
+}
+
+pub spec fn last_change_gains(trace: Trace, made: [Change]) -> Bool {
+  made.is_empty() or peak_with(trace, made) < peak_with(trace, made[..made.size - 1])
+}
+
+// Whether this is the peak once every change is made, which no other changes could beat.
+pub spec fn is_lowest_peak(bytes: Int, trace: Trace) -> Bool {
+  every changes: List<Change> {
+    bytes <= peak_with(trace, changes)
+      and if has_every_change(trace, changes) { bytes == peak_with(trace, changes) }
+  }
+}
+
 pub fn choose(trace: Trace, max_changes: Size) -> Plan {
   claim result.steps.size <= max_changes
   claim every later in 0..result.steps.size {
@@ -63,7 +80,12 @@ pub fn choose(trace: Trace, max_changes: Size) -> Plan {
     is_best_change(step.change, trace, changes_in(result.steps[..at]))
   }
 
-  lowest = Curve(levels(trace, :in_use)).top
+  // A plan ends with a gain, and is only short of its limit if one more change wouldn't help.
+  claim last_change_gains(trace, changes_in(result.steps))
+  claim result.steps.size == max_changes or no_change_gains(trace, changes_in(result.steps))
+  claim is_lowest_peak(result.lowest, trace)
+
+  lowest = lowest_peak(trace)
   var curve = Curve(levels(trace, :held))
   var groups = idle.find_groups(trace)
   start = curve.peak()
@@ -83,10 +105,19 @@ pub fn choose(trace: Trace, max_changes: Size) -> Plan {
       is_best_change(step.change, trace, changes_in(steps[..at]))
     }
 
+    invariant useful_steps <= steps.size
+    invariant curve.top == peak_with(trace, changes_in(steps))
+    invariant last_change_gains(trace, changes_in(steps[..useful_steps]))
+    invariant useful_steps == steps.size
+      or no_change_gains(trace, changes_in(steps[..useful_steps]))
+
     spec made = changes_in(steps)
     top = curve.top
     best = best_group(curve, groups)
     proof best_group_is_best_change(curve, trace, made, groups, best)
+
+    // Without this step, the proof is a long search.
+    proof other_groups_are_left(groups, trace, made, best)
     group = groups.remove(best)
     curve.lower(group.savings)
     prove every time in 0..curve.size() {
@@ -100,8 +131,28 @@ pub fn choose(trace: Trace, max_changes: Size) -> Plan {
     if curve.top < top { useful_steps = steps.size }
   }
 
+  prove if curve.top <= lowest { no_change_gains(trace, changes_in(steps)) } by {
+    nothing_gains_at_the_lowest(lowest, trace, changes_in(steps))
+  }
+
   steps.truncate(useful_steps)
   Plan { start, steps, lowest }
+}
+
+fn lowest_peak(trace: Trace) -> Int {
+  claim is_most_in_use(result, trace) and is_lowest_peak(result, trace)
+
+  curve = Curve(levels(trace, :in_use))
+  proof curve.top_is_a_level()
+  prove is_most_in_use(curve.top, trace)
+  prove every changes: List<Change> {
+    curve.top <= peak_with(trace, changes)
+      and if has_every_change(trace, changes) { curve.top == peak_with(trace, changes) }
+  } by {
+    most_in_use_is_lowest(curve.top, trace, changes)
+  }
+
+  curve.top
 }
 
 spec fn top_left_by(group: Group, curve: Curve) -> Int {

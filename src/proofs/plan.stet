@@ -94,6 +94,11 @@ spec fn has_every_group(groups: [Group], trace: Trace, made: [Change]) -> Bool {
   }
 }
 
+proof fn other_groups_are_left(groups: [Group], trace: Trace, made: [Change], at: Int) {
+  require 0 <= at < groups.size and are_groups_left(groups, trace, made)
+  claim are_groups_left(groups.without(at), trace, made + [groups[at].change])
+}
+
 proof fn higher_curve_higher_peak(trace: Trace, a: [Change], b: [Change]) {
   require every time in 0..=trace.events.size { level(trace, a, time) >= level(trace, b, time) }
   claim peak_with(trace, a) >= peak_with(trace, b)
@@ -188,5 +193,54 @@ proof fn best_group_is_best_change(
     }
   } by {
     no_group_no_gain(trace, made, other)
+  }
+}
+
+spec fn is_most_in_use(bytes: Int, trace: Trace) -> Bool {
+  (every time in 0..=trace.events.size {
+    bytes_during(trace, :in_use, trace.blocks, time) <= bytes
+  })
+    and any time in 0..=trace.events.size {
+      bytes_during(trace, :in_use, trace.blocks, time) == bytes
+    }
+}
+
+// A block is always held while it's in use, and only then once every change is made.
+proof fn most_in_use_is_lowest(bytes: Int, trace: Trace, changes: [Change]) {
+  require is_most_in_use(bytes, trace)
+  claim bytes <= peak_with(trace, changes)
+  claim if has_every_change(trace, changes) { bytes == peak_with(trace, changes) }
+
+  prove every time in 0..=trace.events.size {
+    bytes_during(trace, :in_use, trace.blocks, time)
+      <= bytes_held(trace, changes, time)
+      <= peak_with(trace, changes)
+  } by {
+    curve_follows_held(trace, changes, time)
+    sum_le(
+      trace.blocks,
+      block => size_during(trace, :in_use, block, time),
+      block => size_held(trace, changes, block, time),
+    )
+  }
+
+  if not has_every_change(trace, changes) { return }
+  prove every time in 0..=trace.events.size {
+    bytes_during(trace, :in_use, trace.blocks, time) == bytes_held(trace, changes, time)
+  } by {
+    sum_same(
+      trace.blocks,
+      block => size_during(trace, :in_use, block, time),
+      block => size_held(trace, changes, block, time),
+    )
+  }
+}
+
+proof fn nothing_gains_at_the_lowest(bytes: Int, trace: Trace, made: [Change]) {
+  require is_most_in_use(bytes, trace) and peak_with(trace, made) <= bytes
+  claim no_change_gains(trace, made)
+
+  prove every other: Change { bytes <= peak_with(trace, made + [other]) } by {
+    most_in_use_is_lowest(bytes, trace, made + [other])
   }
 }
