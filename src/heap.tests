@@ -1,4 +1,5 @@
 import random
+import ./model { Placed, plain_start }
 
 test "the smallest hole is reused, and neighbors merge" {
   var heap = BestFit()
@@ -16,22 +17,26 @@ test "the smallest hole is reused, and neighbors merge" {
   expect heap.highest_top == 128
 }
 
-data Placed { start: Int, end: Int, bytes: Int }
+test "the largest block that a trace can have leaves a hole that's split and merged" {
+  var heap = BestFit()
+  huge = (1 << 62) - 1
+  expect heap.allocate(huge) == 0
+  expect heap.allocate(1) == 1 << 62
 
-// Finds the best gap by looking between all the live blocks.
-fn plain_start(live: [Placed], room: Int) -> Int {
-  var gaps = List<(Int, Int)>(), end = 0
-  for block in live.sorted_by(block => block.start) {
-    if block.start - end >= room { gaps.push((block.start - end, end)) }
-    end = block.end
-  }
+  heap.free(0, huge)
+  expect heap.allocate(0) == 0
+  expect heap.allocate(0) == 16
 
-  (_, start) = gaps.min() else return end
-  start
+  heap.free(1 << 62, 1)
+  expect heap.allocate(0) == 32
+  expect heap.highest_top == (1 << 62) + 16
 }
 
 test "blocks never overlap, and go where a plain best fit puts them" (seed: u32) {
   var rng = random.new(seed), heap = BestFit(), live = List<Placed>(), highest = 0
+
+  // Small sizes make for ties and exact fits. The largest stay within a trace's 2^62 bytes in all.
+  unit = each(1, 1 << 12, 1 << 32, 1 << 47)
   for _ in 0..200 {
     if live.size > 0 and rng.below(9) < 4 {
       block = live.swap_remove(rng.below(live.size))
@@ -39,7 +44,7 @@ test "blocks never overlap, and go where a plain best fit puts them" (seed: u32)
       continue
     }
 
-    bytes = rng.below(100)
+    bytes = rng.below(100) * if rng.below(4) == 0 { 1 } else { unit }
     room = max((bytes + 15) / 16, 1) * 16
     start = heap.allocate(bytes)
     expect live.all(other => other.end <= start or start + room <= other.start)

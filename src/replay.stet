@@ -1,6 +1,6 @@
 // Runs events on a simulated heap, to see what they really need.
 import ./heap { BestFit }
-import ./meaning { live_bytes, peak_of }
+import ./meaning { live_bytes, peak_of, stage }
 import ./trace { Block, Event }
 
 const prefetch_distance = 16
@@ -9,6 +9,17 @@ pub data Replay {
   peak: Int,       // the most bytes that were live at once
   heap_size: Int,  // the most that the heap spanned, with padding and holes
   uses: Int,
+}
+
+// Whether the blocks that are live after these events each have a start, and share no bytes.
+spec fn are_apart(blocks: [Block], events: [Event], starts: [Int?]) -> Bool {
+  every id, start in starts {
+    (start is not none) == (stage(events, id) is :live) and every other_id, other_start in starts {
+      if id != other_id and start is some(a) and other_start is some(b) {
+        a + blocks[id].size <= b or b + blocks[other_id].size <= a
+      }
+    }
+  }
 }
 
 // Panics if a block is used or freed while it isn't live, or allocated while it is. The parser
@@ -20,6 +31,16 @@ pub fn run(blocks: [Block], events: [Event]) -> Replay {
   var live = 0, peak = 0, uses = 0
   for at, event in events {
     invariant live == live_bytes(blocks, events[..at]) and peak == peak_of(blocks, events[..at])
+    invariant every id, start in starts {
+      if start is some(address) { heap.block_at(address) == blocks[id].size }
+    }
+
+    invariant every id, start in starts {
+      every other in 0..id { start is none or starts[other] != start }
+    }
+
+    // This is a rule of its own, which no claim needs: no two live blocks ever share bytes.
+    invariant are_apart(blocks, events[..at], starts)
 
     if events.get(at + prefetch_distance) is some(later) {
       starts.prefetch(later.block)
