@@ -27,6 +27,18 @@ test "a bad trace is refused, with the row of its mistake" with scenarios {
   })
 }
 
+test "a bad trace leaves --out as it was" with scenarios {
+  with_tool(() => {
+    write_file("better", "earlier")
+    expect run_command("- -o better", input: "alloc 1 8 a\nalloc 1 8 a\n") == CommandResult {
+      exit_code: 1,
+      stderr: "lowpeak: row 2: a live block already has this address\n",
+    }
+
+    expect read_file("better") == "earlier"
+  })
+}
+
 test "a missing trace is reported" with scenarios {
   with_tool(() => {
     expect run_command("x")

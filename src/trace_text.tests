@@ -1,3 +1,5 @@
+import random
+import ./model
 import ./samples { parse }
 import ./trace { Block, Uses }
 
@@ -77,4 +79,45 @@ test "the first mistake is the one that's reported, wherever a batch ends" {
   uses = each(0, batch_size - 3, batch_size - 2, batch_size - 1, 2 * batch_size)
   text = "alloc 1 8 a\n" + "use 1 u\n".repeat(uses) + "free 2 f\nnonsense"
   expect first_bad_row(text) == BadRow { number: uses + 2, mistake: :not_live }
+}
+
+// Finds the first mistake by going through the rows with a plain list of live addresses.
+fn plain_bad_row(rows: [model.Row]) -> BadRow? {
+  var live = List<Int>()
+  for at, row in rows {
+    number = at + 1
+    if row.action == "junk" { return BadRow { number, mistake: :unknown_action } }
+    if row.action == "alloc" {
+      if live.has(row.address) { return BadRow { number, mistake: :already_live } }
+      live.push(row.address)
+      continue
+    }
+
+    if not live.has(row.address) { return BadRow { number, mistake: :not_live } }
+    if row.action == "free" { live.retain(address => address != row.address) }
+  }
+
+  none
+}
+
+test "a trace with rows lost, repeated or swapped is refused at its first mistake, or read whole" (
+  seed: u32,
+) {
+  var rng = random.new(seed), rows = model.random_rows(seed, each(12, 2 * batch_size + 50))
+  for _ in 0..rng.below(4) {
+    at = rng.below(rows.size)
+    match rng.below(4) {
+      0 => _ = rows.remove(at)
+      1 => rows.insert(at, rows[rng.below(rows.size)])
+      2 => rows.swap(at, rng.below(rows.size))
+      else => rows[at].action = "junk"
+    }
+  }
+
+  text = model.text_of(rows)
+  expect first_bad_row(text) == plain_bad_row(rows)
+  if plain_bad_row(rows) is none {
+    trace = parse(text)
+    expect samples.text_of(trace, trace.events) == text
+  }
 }
