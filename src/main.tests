@@ -13,6 +13,16 @@ test "the example's report" with scenarios {
   })
 }
 
+test "five changes are proposed, unless -n says otherwise" with scenarios {
+  with_tool(() => {
+    var input = ""
+    for block in 1..=7 { input.add("alloc {block} 10 line{block}\n") }
+    expect run_command("-", input).stdout.contains("5 changes lower the peak by 50 bytes.")
+    expect run_command("- -n 6", input).stdout.contains("6 changes lower the peak by 60 bytes.")
+    expect run_command("- -n -1", input).exit_code == 2
+  })
+}
+
 test "a trace is read from standard input" with scenarios {
   with_tool(() => {
     expect run_command("-", input: "alloc 1 8 a\r\nuse 1 b").stdout

@@ -105,23 +105,39 @@ pub fn apply(take rows: List<Row>, change: Edit) -> List<Row> {
   rows
 }
 
-// Each block's size times the length of its stretch, in the trace as it was recorded. That counts
-// the event that moves and those that it passes. An event that's next to its use doesn't move.
-fn area_of(rows: [Row], change: Edit) -> Int {
-  rows_of(rows, change).sum(row => {
-    allocated = first_of(rows, "alloc", row.block) else panic("every block is allocated")
-    freed = first_of(rows, "free", row.block)
-    end = freed else rows.size
-    gap = match (change.kind[..], first_of(rows, "use", row.block), last_use(rows, row.block)) {
-      ("allocate_later", some(first), _) => first - allocated
-      ("allocate_later", none, _) => end - allocated + 1
-      ("free_earlier", _, some(last)) => end - last
-      ("add_free", _, some(last)) if freed is none => end - last
-      else => 0
-    }
+// A block's size times the length of its stretch, in the trace as it was recorded. That counts the
+// event that moves and those that it passes. An event that's next to its use doesn't move.
+fn block_area(rows: [Row], change: Edit, row: Row) -> Int {
+  allocated = first_of(rows, "alloc", row.block) else panic("every block is allocated")
+  freed = first_of(rows, "free", row.block)
+  end = freed else rows.size
+  gap = match (change.kind[..], first_of(rows, "use", row.block), last_use(rows, row.block)) {
+    ("allocate_later", some(first), _) => first - allocated
+    ("allocate_later", none, _) => end - allocated + 1
+    ("free_earlier", _, some(last)) => end - last
+    ("add_free", _, some(last)) if freed is none => end - last
+    else => 0
+  }
 
-    if gap > 1 { row.size * gap } else { 0 }
-  })
+  if gap > 1 { row.size * gap } else { 0 }
+}
+
+fn area_of(rows: [Row], change: Edit) -> Int {
+  rows_of(rows, change).sum(row => block_area(rows, change, row))
+}
+
+// The line of the use that borders a change's largest stretch. The oldest block wins a tie.
+pub fn main_use_of(rows: [Row], change: Edit) -> Text? {
+  used = rows_of(rows, change)
+    .filter(row => block_area(rows, change, row) > 0 and last_use(rows, row.block) is not none)
+  block = (try used.min_by(row => (-block_area(rows, change, row), row.block))).block
+  at = if change.kind == "allocate_later" {
+    first_of(rows, "use", block)
+  } else {
+    last_use(rows, block)
+  }
+
+  rows[try at].line
 }
 
 pub fn all_edits(rows: [Row]) -> List<Edit> {

@@ -1,4 +1,5 @@
 import ./confirm
+import ./model
 import ./plan
 import ./samples { parse }
 
@@ -69,4 +70,39 @@ test "a lower peak with a larger heap gets a warning" {
 
 test "a line's name can't control the terminal" {
   expect not report_on("alloc 1 8 a\u{1b}[2J").contains("\u{1b}")
+}
+
+// The model's traces never have 1 KiB live, so these are all in plain bytes.
+fn plain_peak_row(rows: [model.Row], bytes: Int, place: Int) -> Text {
+  if bytes == 0 { return "Peak:  0 bytes" }
+  "Peak:  {bytes.with_noun("byte")} at event {place + 1}, {rows[place].line}"
+}
+
+test "the report gives the model's changes, places, gains and peaks" (seed: u32) {
+  rows = model.random_rows(seed, Int(seed % 47))
+  var peak = model.peak_of(rows)
+  var expected: List<Text> = [plain_peak_row(rows, peak, model.place_of_peak(rows, rows, []))]
+  for at, choice in model.greedy(rows, 5) {
+    (heading, side) = match choice.change.kind[..] {
+      "allocate_later" => ("Allocate later at", "before the first")
+      "free_earlier" => ("Free earlier at", "after the last")
+      else => ("Add a free for the blocks from", "after the last")
+    }
+
+    expected.push("{at + 1}. {heading} {choice.change.line}")
+    if model.main_use_of(rows, choice.change) is some(line) {
+      expected.push("Where: just {side} use, such as {line}")
+    }
+
+    gain = peak - choice.peak
+    expected.push("Gain:  {if gain > 0 { gain.with_noun("byte") } else { "none yet" }}")
+    expected.push(plain_peak_row(rows, choice.peak, choice.place))
+    peak = choice.peak
+  }
+
+  shown = report_on(model.text_of(rows)).lines().map(row => row.trim()).filter(row => {
+    row.get(1) == '.' or ["Peak:", "Where:", "Gain:"].any(label => row.starts_with(label))
+  })
+
+  expect shown.join("\n") == expected.join("\n")
 }

@@ -53,5 +53,10 @@ expect_exit 0 "$PROGRAM" - --out /dev/null < /dev/null
 expect_exit 2 "$PROGRAM" missing
 expect_text err 'no such file or folder'
 
+if [ -e /dev/full ]; then
+  expect_exit 3 sh -c '"$PROGRAM" good > /dev/full'
+  expect_text err 'the report was lost'
+fi
+
 expect_exit 0 "$PROGRAM" --help
 expect_text out usage
