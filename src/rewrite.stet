@@ -47,7 +47,9 @@ pub fn apply(trace: Trace, changes: [Change]) -> List<Event> {
   // is allocated at most once, and freed only while it's live.
   claim uses_in(result) == uses_in(trace.events)
   claim makes_sense(result)
+
   claim peak_of(trace.blocks, result) == peak_with(trace, changes)
+  claim if changes.is_empty() { result == trace.events }
 
   // No block is leaked that wasn't before, and only a block that's never used can be dropped.
   claim every id, block in trace.blocks {
@@ -60,6 +62,7 @@ pub fn apply(trace: Trace, changes: [Change]) -> List<Event> {
   for time, event in trace.events {
     invariant uses_in(events) == uses_in(trace.events[..time])
     invariant makes_sense(events)
+    invariant if changes.is_empty() { events == trace.events[..time] }
     invariant every id, each_block in trace.blocks {
       stage(events, id) == stage_before(each_block, moves[id], time)
     }
