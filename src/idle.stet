@@ -196,8 +196,6 @@ pub fn find_groups(trace: Trace) -> List<Group> {
       all[index].totals.area <= 0 or any group in groups { group.change == all[index].change }
     }
 
-    invariant have_different_changes(groups)
-
     Tally { change, totals, savings, .. } = take tally
     if totals.area > 0 {
       groups.push(Group { change, totals, savings: savings.finish(trace.end() + 1) })
@@ -210,7 +208,6 @@ pub fn find_groups(trace: Trace) -> List<Group> {
     }
   } by {
     prove all[change.index()].change == change
-    prove all[change.index()].totals.area > 0
   }
 
   groups.sort_with((a, b) => a.totals.area > b.totals.area)

@@ -4,7 +4,7 @@ part proofs/plan
 import ./curve { Curve, Peak }
 import ./idle { Change, Group, Totals }
 import ./meaning {
-  area_saved, has_every_change, idle_length, bytes_held, bytes_saved, level, peak_with, size_held,
+  area_saved, bytes_held, bytes_saved, has_every_change, idle_length, level, peak_with, size_held,
   size_on_curve,
 }
 import ./profile { Span, bytes_in }
@@ -23,8 +23,7 @@ pub fn Plan.final_peak(self) -> Peak { @steps.last()?.peak else @start }
 
 pub spec fn changes_in(steps: [Step]) -> [Change] { steps.map(step => step.change) }
 
-// Whether this is the peak once these changes are made, at the first time that the curve reaches
-// it.
+// Whether this is the peak with these changes, at the first time that the curve reaches it.
 pub spec fn is_peak_with(peak: Peak, trace: Trace, changes: [Change]) -> Bool {
   peak.bytes == peak_with(trace, changes)
     and level(trace, changes, peak.time) == peak.bytes
@@ -107,7 +106,11 @@ pub fn choose(trace: Trace, max_changes: Size) -> Plan {
 
     invariant useful_steps <= steps.size
     invariant curve.top == peak_with(trace, changes_in(steps))
+
+    // The useful steps end with a gain.
     invariant last_change_gains(trace, changes_in(steps[..useful_steps]))
+
+    // The step after them was the best change, and it gained nothing.
     invariant useful_steps == steps.size
       or no_change_gains(trace, changes_in(steps[..useful_steps]))
 
@@ -144,7 +147,6 @@ fn lowest_peak(trace: Trace) -> Int {
 
   curve = Curve(levels(trace, :in_use))
   proof curve.top_is_a_level()
-  prove is_most_in_use(curve.top, trace)
   prove every changes: List<Change> {
     curve.top <= peak_with(trace, changes)
       and if has_every_change(trace, changes) { curve.top == peak_with(trace, changes) }

@@ -94,9 +94,9 @@ pub fn Builder.finish(take self, until: Time) -> Profile {
       covers(runs, 0, from) and runs[runs.size - 1].until == from
     }
 
-    invariant every earlier in @edges[..at] { earlier.time <= from }
-    invariant every later in @edges[at..] { later.time >= from }
+    // Sorting puts all the edges up to a time first, so a running sum gives that time's bytes.
     invariant bytes == @edges[..at].sum(earlier => earlier.rise)
+    invariant every earlier in @edges[..at] { earlier.time <= from }
     invariant every run in runs {
       every time in run.from..run.until { run.bytes == rise_by(@edges, time) }
     }
@@ -114,9 +114,7 @@ pub fn Builder.finish(take self, until: Time) -> Profile {
     bytes += edge.rise
   }
 
-  prove every time in from..until { rise_by(@edges, time) == bytes } by {
-    only_earlier_edges_count(@edges, @edges.size, time)
-  }
+  prove every time in from..until { rise_by(@edges, time) == bytes }
 
   if from < until { runs.push(Run { from, until, bytes }) }
   prove every time in 0..until { bytes_in(runs, time) == rise_by(@edges, time) } by {

@@ -141,12 +141,6 @@ proof fn more_changes_never_raise_the_peak(trace: Trace, made: [Change], change:
 
   prove every time in 0..trace.events.size {
     bytes_held(trace, made + [change], time) <= bytes_held(trace, made, time)
-  } by {
-    sum_le(
-      trace.blocks,
-      block => size_held(trace, made + [change], block, time),
-      block => size_held(trace, made, block, time),
-    )
   }
 }
 
@@ -216,7 +210,6 @@ proof fn most_in_use_is_lowest(bytes: Int, trace: Trace, changes: [Change]) {
       <= bytes_held(trace, changes, time)
       <= peak_with(trace, changes)
   } by {
-    curve_follows_held(trace, changes, time)
     sum_le(
       trace.blocks,
       block => size_during(trace, :in_use, block, time),
@@ -227,12 +220,6 @@ proof fn most_in_use_is_lowest(bytes: Int, trace: Trace, changes: [Change]) {
   if not has_every_change(trace, changes) { return }
   prove every time in 0..=trace.events.size {
     bytes_during(trace, :in_use, trace.blocks, time) == bytes_held(trace, changes, time)
-  } by {
-    sum_same(
-      trace.blocks,
-      block => size_during(trace, :in_use, block, time),
-      block => size_held(trace, changes, block, time),
-    )
   }
 }
 

@@ -35,6 +35,8 @@ proof fn only_one_block_changes(trace: Trace, changes: [Change], time: Int) {
     block => size_before(trace, changes, block, time),
     block => size_held(trace, changes, block, time),
   )
+
+  // The same goes for the point just after the event.
   sum_differs_at(
     trace.blocks,
     id,
