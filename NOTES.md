@@ -13,6 +13,7 @@
 4. I'm never given more changes than I asked for, or the same change twice.
 5. The heap replay never gives two live blocks the same bytes.
 6. A trace that makes no sense is refused, with the place of the mistake, and gets no advice.
+7. The rewritten trace allocates a block at most once, frees it only while it's live, and leaks nothing new.
 
 ## Other rules
 - A line that both allocates and frees offers separate changes, and each counts toward the limit.
