@@ -44,6 +44,7 @@ fn main() -> u8 {
 
   claim before io.write_stdout(_) { read_trace returned _ }
   claim never uses files except [would_replace_trace, read_trace, io.save_or_print]
+  claim never uses Stdout except [cli.read, cli.report, io.write_stdout, io.save_or_print]
 
   options = cli.read<Options>("lowpeak") catch e { return cli.report(e) }
   is_unsafe = would_replace_trace(options) catch e { return io.report(2, "lowpeak: {e}") }
