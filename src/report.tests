@@ -31,6 +31,28 @@ test "dropping a block that's never used is pointed out" {
     """)
 }
 
+test "advice to add a free leaves out the blocks that are freed already" {
+  text = "alloc 1 8 a\nalloc 2 8 a\nuse 1 u\nfree 1 f\nuse 2 u\nalloc 3 90 b\nuse 3 u\nfree 3 f"
+  expect report_on(text).contains("""
+    1. Add a free for the blocks from a
+       Idle:  1 block, 8 bytes in all, for up to 4 events (32 byte-events)
+       Where: just after the last use, such as u
+       Skip:  1 block that the program already frees
+       Gain:  8 bytes
+    """)
+}
+
+test "advice to free earlier keeps the free of a block that's never used" {
+  text = "alloc 1 8 a\nuse 1 u\nalloc 2 9 b\nuse 2 u\nfree 2 g\nfree 1 f\nalloc 1 8 a\nfree 1 f"
+  expect report_on(text).contains("""
+    1. Free earlier at f
+       Idle:  1 block, 8 bytes in all, for up to 4 events (32 byte-events)
+       Where: just after the last use, such as u
+       Skip:  1 block with no recorded use, which this line still has to free
+       Gain:  8 bytes
+    """)
+}
+
 test "a step with no gain says so, and a plan that's cut short says what more could do" {
   text = "alloc 1 8 a\nfree 1 f\nalloc 1 8 b\nfree 1 f"
   expect report_on(text).contains("Gain:  none yet\n   Peak:  8 bytes at event 3, b\n")
