@@ -105,6 +105,21 @@ pub fn apply(take rows: List<Row>, change: Edit) -> List<Row> {
   rows
 }
 
+// How many blocks would be freed twice, or leak, if a change's heading were followed for every
+// block of its line.
+pub fn blocks_harmed_by(rows: [Row], change: Edit) -> Int {
+  rows_of(rows, change).count(row => {
+    recorded_frees = Int(first_of(rows, "free", row.block) is not none)
+    frees = match change.kind[..] {
+      "add_free" => recorded_frees + 1
+      "free_earlier" => Int(last_use(rows, row.block) is not none)
+      else => recorded_frees
+    }
+
+    frees > 1 or frees < recorded_frees
+  })
+}
+
 // A block's size times the length of its stretch, in the trace as it was recorded. That counts the
 // event that moves and those that it passes. An event that's next to its use doesn't move.
 fn block_area(rows: [Row], change: Edit, row: Row) -> Int {

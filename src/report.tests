@@ -128,3 +128,17 @@ test "the report gives the model's changes, places, gains and peaks" (seed: u32)
 
   expect shown.join("\n") == expected.join("\n")
 }
+
+// The number in a step's "Skip" row, or 0 if it has none.
+fn blocks_to_skip(step: Str) -> Int {
+  (_, some(rest)) = step.cut_text("Skip:  ") else return 0
+  rest.cut(' ').0.to_int() else panic("the row starts with a number")
+}
+
+test "each step says how many of its line's blocks it would free twice or leak" (seed: u32) {
+  rows = model.random_rows(seed, Int(seed % 47))
+  paragraphs = report_on(model.text_of(rows)).split_text("\n\n").list()
+  for at, choice in model.greedy(rows, 5) {
+    expect blocks_to_skip(paragraphs[at + 1]) == model.blocks_harmed_by(rows, choice.change)
+  }
+}
