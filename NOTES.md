@@ -2,8 +2,8 @@
 
 ## Open questions about the spec
 - **Should a step that can't lower the peak still go by area?** When two moments tie for the peak, no single change may help. The spec's rule is followed to the letter, so the largest area wins, even if that change touches neither moment. It then uses up one of the allowed changes.
-- **What becomes of a block that's never used?** It has no first or last use. It counts as idle all its life, and belongs to the line that allocates it: allocated on first use, it's never allocated at all. The report says how many such blocks a change drops, since the trace may just have missed their uses.
-- **What becomes of a block that's never freed?** It has no freeing line, so the change is to add a free, and is listed under the line that allocates it.
+- **What becomes of a block that's never used?** It has no first or last use. It counts as idle all its life, and belongs to the line that allocates it: allocated on first use, it's never allocated at all. The report says how many such blocks a change drops, since the trace may just have missed their uses. Freeing earlier leaves its free where it is, and the report says so. The alternative is to free it just after its allocation.
+- **What becomes of a block that's never freed?** It has no freeing line, so the change is to add a free, and is listed under the line that allocates it. If the program does free some of that line's blocks, the report says how many to skip.
 - **What is time?** The spec gives no trace format. Time is counted in events, so an area is in bytes times events.
 
 ## Rules that must always hold

@@ -4,7 +4,7 @@
 // A block is held from the event that allocates it through the one that frees it, or through the
 // trace's end. Its idle stretches lie on either side of its uses and never overlap, so what one
 // change saves doesn't depend on which others are made.
-import ./meaning { area_saved, bytes_saved, idle_length, longest_idle, size_saved }
+import ./meaning { area_saved, bytes_saved, idle_length, longest_idle, must_skip, size_saved }
 import ./profile { Builder, Profile, Span, bytes_in }
 import ./trace { Block, LineId, Time, Trace }
 
@@ -22,6 +22,9 @@ pub data Totals {
   longest: Int = 0,  // in events
   area: i128 = 0,    // in bytes times events
 
+  // The line's other blocks that the change would free twice or leak, if it were made for them too.
+  skipped_blocks: Int = 0,
+
   // The use that borders the stretch with the largest area, which shows where the line should go.
   main_use: Time? = none,
 }
@@ -37,6 +40,7 @@ pub spec fn are_totals_of(totals: Totals, trace: Trace, change: Change, blocks: 
     and totals.bytes
       == blocks.sum(block => if idle_length(trace, change, block) > 0 { block.size } else { 0 })
     and totals.longest == longest_idle(trace, change, blocks)
+    and totals.skipped_blocks == blocks.count(block => must_skip(trace, change, block))
 }
 
 // Whether a group's totals and savings are those of the trace's blocks.
@@ -167,6 +171,14 @@ fn tally_stretches(trace: Trace) -> List<Tally> {
 
     if stretch_after(block, end) is some(stretch) {
       tallies[change_after(trace, block).index()].add(block, stretch)
+    }
+
+    // A block that's freed needs no other free, and with no use, its free has nowhere to move to.
+    if block.freed is none { continue }
+    add_free = Change { line: trace.line_at(block.allocated), kind: :add_free }
+    tallies[add_free.index()].totals.skipped_blocks += 1
+    if block.uses is none {
+      tallies[change_after(trace, block).index()].totals.skipped_blocks += 1
     }
   }
 

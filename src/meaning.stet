@@ -125,6 +125,13 @@ pub spec fn idle_length(trace: Trace, change: Change, block: Block) -> Int {
   0
 }
 
+// Whether a block belongs to a change's line, but has a free that the change must leave as it is.
+pub spec fn must_skip(trace: Trace, change: Change, block: Block) -> Bool {
+  if block.freed is none { return false }
+  change == change_at(trace, block.allocated, :add_free)
+    or (change == free_change(trace, block) and block.uses is none)
+}
+
 // A block's size if it's idle at a time and the change would end that, and otherwise 0.
 pub spec fn size_saved(trace: Trace, change: Change, block: Block, time: Int) -> Int {
   if idle_length(trace, change, block) == 0 { return 0 }

@@ -48,6 +48,16 @@ fn step_details(trace: Trace, step: Step, previous: Peak) -> List<Text> {
     details.push("Check: {unused} with no recorded use would never be allocated")
   }
 
+  if totals.skipped_blocks > 0 {
+    which = if step.change.kind is :add_free {
+      "that the program already frees"
+    } else {
+      "with no recorded use, which this line still has to free"
+    }
+
+    details.push("Skip:  {totals.skipped_blocks.with_noun("block")} {which}")
+  }
+
   gain = previous.bytes - step.peak.bytes
   details.push("Gain:  {if gain > 0 { short_size(gain) } else { "none yet" }}")
   details.push("Peak:  {describe_peak(trace, step.peak)}")
