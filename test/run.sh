@@ -50,6 +50,11 @@ cat trace | expect_exit 0 "$PROGRAM" - --out other
 expect_text other 'alloc 0x1 8 a.c:1'
 expect_exit 0 "$PROGRAM" - --out /dev/null < /dev/null
 
+# The report isn't lost if --out is the file that it's printed to.
+expect_exit 0 "$PROGRAM" good --out out
+expect_text out '2 events'
+expect_text out 'alloc 0x1 8 a.c:1'
+
 expect_exit 2 "$PROGRAM" missing
 expect_text err 'no such file or folder'
 
