@@ -55,6 +55,20 @@ expect_exit 0 "$PROGRAM" good --out out
 expect_text out '2 events'
 expect_text out 'alloc 0x1 8 a.c:1'
 
+# However the two outputs reach one file, it keeps what it had, and then gets both in full.
+"$PROGRAM" good --out rewritten > report
+echo earlier | cat - report rewritten > expected
+touch both
+ln both hard_link
+ln -s both soft_link
+for name in both "$PWD/both" hard_link soft_link /dev/stdout /dev/fd/1; do
+  { echo earlier; "$PROGRAM" good --out "$name"; } > both
+  cmp both expected
+  echo earlier > both
+  "$PROGRAM" - --out "$name" < good >> both
+  cmp both expected
+done
+
 expect_exit 2 "$PROGRAM" missing
 expect_text err 'no such file or folder'
 
