@@ -27,3 +27,4 @@
 - A trace is refused at its first mistake, which includes using or freeing an address that isn't live, such as a recorded `free(NULL)`, and allocating one that is.
 - A trace can have up to 4 billion events, and allocate up to 2^62 bytes in all.
 - `--out` can't name the trace's own file, even if that's given as standard input. A trace that comes through a pipe has no file to protect.
+- If `--out` is the file that the report is printed to, the rewritten trace follows the report there. If the report can't be printed, nothing is saved.

@@ -6,7 +6,7 @@ import io
 import ./confirm
 import ./plan
 import ./report
-import ./trace { Trace }
+import ./trace { Event, Trace }
 import ./trace_text { BadRow, Parser }
 
 // Finds the few lines to change that lower a traced program's memory peak most. Each row of the
@@ -32,8 +32,19 @@ fn would_replace_trace(options: Options) -> Bool {
   if options.trace.path() is some(trace) { return io.is_same_file(trace, out.path()) }
 
   // Standard input may be redirected from the same file. `Stdin.stat_file` would miss that if the
-  // file is partly read already, or is open for writing too. A terminal is fine for both jobs.
-  io.stat(out.path())?.kind == :file and io.is_same_file("/dev/stdin", out.path())
+  // file is partly read already, or is open for writing too.
+  would_replace("/dev/stdin", out.path())
+}
+
+// Saving only replaces a regular file, so a terminal or a pipe is fine for both jobs.
+fn would_replace(stream: Path, out: Path) -> Bool {
+  io.stat(out)?.kind == :file and io.is_same_file(stream, out)
+}
+
+// If the report went to the same file, the trace is printed after it, since saving would lose it.
+fn write_trace(out: Path, trace: Trace, events: [Event]) {
+  path: Path? = if would_replace("/dev/stdout", out) { none } else { out }
+  io.save_or_print(path, add => trace_text.write(trace, events, add))
 }
 
 fn main() -> u8 {
@@ -43,7 +54,7 @@ fn main() -> u8 {
   }
 
   claim before io.write_stdout(_) { read_trace returned _ }
-  claim never uses files except [would_replace_trace, read_trace, io.save_or_print]
+  claim never uses files except [would_replace_trace, would_replace, read_trace, io.save_or_print]
   claim never uses Stdout except [cli.read, cli.report, io.write_stdout, io.save_or_print]
 
   options = cli.read<Options>("lowpeak") catch e { return cli.report(e) }
@@ -66,10 +77,7 @@ fn main() -> u8 {
   }
 
   out = options.out else return 0
-  io.save_or_print(
-    out.path(),
-    add => trace_text.write(trace, outcome.rewritten_events, add),
-  ) catch e {
+  write_trace(out.path(), trace, outcome.rewritten_events) catch e {
     return io.report(3, "lowpeak: the rewritten trace wasn't saved: {e}")
   }
 
