@@ -31,6 +31,17 @@ test "dropping a block that's never used is pointed out" {
     """)
 }
 
+test "a line's blocks are added up, and dropping only some of them is pointed out too" {
+  text = "alloc 1 8 a\nalloc 2 4 a\nalloc 3 2 a\nuse 1 u\nfree 1 f\nfree 2 f\nfree 3 f"
+  expect report_on(text).contains("""
+    1. Allocate later at a
+       Idle:  3 blocks, 14 bytes in all, for up to 5 events (54 byte-events)
+       Where: just before the first use, such as u
+       Check: 2 blocks with no recorded use would never be allocated
+       Gain:  6 bytes
+    """)
+}
+
 test "advice to add a free leaves out the blocks that are freed already" {
   text = "alloc 1 8 a\nalloc 2 8 a\nuse 1 u\nfree 1 f\nuse 2 u\nalloc 3 90 b\nuse 3 u\nfree 3 f"
   expect report_on(text).contains("""
