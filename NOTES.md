@@ -1,9 +1,12 @@
 # Notes
 
 ## Open questions about the spec
-- **Should a step that can't lower the peak still go by area?** When two moments tie for the peak, no single change may help. The spec's rule is followed to the letter, so the largest area wins, even if that change touches neither moment. It then uses up one of the allowed changes.
+- **Should a step that can't lower the peak still go by area?** When two moments tie for the peak, no single change may help. The spec's rule is followed to the letter, so the largest area wins, even if that change touches neither moment. It then uses up one of the allowed changes. So with five such lines, the default run proposes nothing even where two changes would halve the peak, and `-n 7` lists all five as "none yet" before those two. The alternative is to prefer, among ties, a change that lowers one of the tied moments.
 - **What becomes of a block that's never used?** It has no first or last use. It counts as idle all its life, and belongs to the line that allocates it: allocated on first use, it's never allocated at all. The report says how many such blocks a change drops, since the trace may just have missed their uses. Freeing earlier leaves its free where it is, and the report says so. The alternative is to free it just after its allocation.
 - **What becomes of a block that's never freed?** It has no freeing line, so the change is to add a free, and is listed under the line that allocates it. If the program does free some of that line's blocks, the report says how many to skip.
+- **Should a trace have to say that it's complete?** A job that's killed for lack of memory leaves one that's cut short. It's read as a whole run, so the advice may be to free or drop a block that the job would have used later. The alternative is an `end` row, and a warning if it's missing.
+- **Should a source line be allowed to hold anything?** It's the rest of the row, so if a row lacks its line feed, or ends in a lone CR, the next event becomes part of the name and is lost with no warning. The alternative is to refuse blanks and control characters in names, which also refuses `my file.c:3`.
+- **May `--out` replace a file when the trace comes through a pipe?** It does, so `cat t | lowpeak - -o t` loses the recorded trace. A pipe doesn't say where it came from, so the alternative is to refuse every `--out` that exists.
 - **What is time?** The spec gives no trace format. Time is counted in events, so an area is in bytes times events.
 
 ## Rules that must always hold
@@ -26,5 +29,6 @@
 - The simulated heap is best fit, with 16-byte alignment and no headers. Its size doesn't affect the choice of changes, but the report warns if they make it larger.
 - A trace is refused at its first mistake, which includes using or freeing an address that isn't live, such as a recorded `free(NULL)`, and allocating one that is.
 - A trace can have up to 4 billion events, and allocate up to 2^62 bytes in all.
-- `--out` can't name the trace's own file, even if that's given as standard input. A trace that comes through a pipe has no file to protect.
+- `--out` can't name the trace's own file, even if that's given as standard input.
 - If `--out` is the file that the report is printed to, the rewritten trace follows the report there. If the report can't be printed, nothing is saved.
+- `--out` is saved whole or not at all. A run that's stopped while it saves may leave a hidden `.saving~` file beside it.
