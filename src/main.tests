@@ -49,6 +49,27 @@ test "a bad trace leaves --out as it was" with scenarios {
   })
 }
 
+test "rows that have run together get no report, and nothing is saved" with scenarios {
+  (number, input) = each(
+    (
+      4,
+      "alloc 1 100 a.c:1\nuse 1 a.c:2\nalloc 2 100 a.c:3\nuse 2 a.c:4use 1 a.c:5\n"
+        + "free 2 a.c:6\nfree 1 a.c:7\n",
+    ),
+    (2, "# start\nalloc 1 100 a.c:1 free\t0x1  a.c:2\nuse 9 a.c:3\n"),
+    (2, "alloc 1 100 a.c:1\n# next phase\ruse 1 a.c:2\nfree 1 a.c:3\n"),
+  )
+
+  with_tool(() => {
+    expect run_command("- -o better", input) == CommandResult {
+      exit_code: 1,
+      stderr: "lowpeak: row {number}: two rows seem to have run together\n",
+    }
+
+    expect read_file("better") is none
+  })
+}
+
 test "a missing trace is reported" with scenarios {
   with_tool(() => {
     expect run_command("x")
