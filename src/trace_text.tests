@@ -121,3 +121,47 @@ test "a trace with rows lost, repeated or swapped is refused at its first mistak
     expect samples.text_of(trace, trace.events) == text
   }
 }
+
+fn pick(edit rng: random.Rng, choices: [Text]) -> Text { choices[rng.below(choices.size)] }
+
+// Writes an event in any of the ways that a trace may, with a name that can look like part of one.
+fn spelled(row: model.Row, edit rng: random.Rng) -> Text {
+  address = if row.address % 2 == 0 { u64(row.address) } else { u64.max_value() - u64(row.address) }
+  var fields: List<Text> = [row.action, pick(edit rng, ["{address}", "0x{address.hex(1)}"])]
+  if row.action == "alloc" { fields.push("{row.size}") }
+
+  margins: List<Text> = ["", "", "", " ", "\t", "\r", "\u{c}"]
+  var text = pick(edit rng, margins)
+  for field in fields { text.add(field + pick(edit rng, [" ", "\t", " \t "])) }
+  text.add(pick(edit rng, [row.line, "my file.c:3", "é", "#", "7", "0x", "free", "reuse 2"]))
+  text + pick(edit rng, margins)
+}
+
+fn spelled_rows(seed: u32) -> List<Text> {
+  var rng = random.new(seed)
+  model.random_rows(seed, 12).map(row => spelled(row, edit rng))
+}
+
+// The text of these rows, with `joint` in place of the line feed that ends the row with this
+// number.
+fn joined_after(rows: [Text], number: Int, joint: Str) -> Text {
+  rows[..number].join("\n") + joint + rows[number..].join("\n")
+}
+
+test "a trace is read whole, but is refused wherever two events lose their line feed" (seed: u32) {
+  rows = spelled_rows(seed)
+  expect parse(rows.join("\n")).events.size == rows.size
+
+  joint = each("", " ", "\r")
+  for number in 1..rows.size {
+    expect first_bad_row(joined_after(rows, number, joint))?.number == number
+  }
+}
+
+test "a lone carriage return is refused on either side of a comment" (seed: u32) {
+  rows = spelled_rows(seed).flat_map(row => [row, "# {row.trim()}"])
+  expect parse(rows.join("\r\n")).events.size == rows.size / 2
+  for number in 1..rows.size {
+    expect first_bad_row(joined_after(rows, number, "\r"))?.number == number
+  }
+}
