@@ -5,7 +5,6 @@
 - **What becomes of a block that's never used?** It has no first or last use. It counts as idle all its life, and belongs to the line that allocates it: allocated on first use, it's never allocated at all. The report says how many such blocks a change drops, since the trace may just have missed their uses. Freeing earlier leaves its free where it is, and the report says so. The alternative is to free it just after its allocation.
 - **What becomes of a block that's never freed?** It has no freeing line, so the change is to add a free, and is listed under the line that allocates it. If the program does free some of that line's blocks, the report says how many to skip.
 - **Should a trace have to say that it's complete?** A job that's killed for lack of memory leaves one that's cut short. It's read as a whole run, so the advice may be to free or drop a block that the job would have used later. The alternative is an `end` row, and a warning if it's missing.
-- **Should a source line be allowed to hold anything?** It's the rest of the row, so if a row lacks its line feed, or ends in a lone CR, the next event becomes part of the name and is lost with no warning. The alternative is to refuse blanks and control characters in names, which also refuses `my file.c:3`.
 - **May `--out` replace a file when the trace comes through a pipe?** It does, so `cat t | lowpeak - -o t` loses the recorded trace. A pipe doesn't say where it came from, so the alternative is to refuse every `--out` that exists.
 - **What is time?** The spec gives no trace format. Time is counted in events, so an area is in bytes times events.
 
@@ -17,6 +16,7 @@
 5. The heap replay never gives two live blocks the same bytes.
 6. A trace that makes no sense is refused, with the place of the mistake, and gets no advice.
 7. The rewritten trace allocates a block at most once, frees it only while it's live, and leaks nothing new.
+8. If two event rows lose the line feed between them, I get a refusal, and never advice.
 
 ## Other rules
 - A line that both allocates and frees offers separate changes, and each counts toward the limit.

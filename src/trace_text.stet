@@ -11,6 +11,7 @@ pub table Mistake | message: LogLine {
   bad_size        | "expected a size in bytes, in decimal and below 2^63"
   no_line         | "expected a source line, such as load.c:12"
   not_utf8        | "the source line isn't UTF-8"
+  run_together    | "two rows seem to have run together"
   already_live    | "a live block already has this address"
   not_live        | "no live block has this address"
   too_many_events | "the trace has more than 4 billion events"
@@ -39,15 +40,12 @@ pub fn Parser.new() -> Parser { Parser {} }
 // A mistake may only be reported by a later call, or by `finish`. It's always the trace's first.
 pub fn Parser.add_row(edit self, row: [u8]) fails BadRow {
   @rows_read += 1
-  text = row.trim()
-  if text.is_empty() or text[0] == '#' { return }
-
-  parsed = @parse_row(text) catch mistake {
+  parsed = @parse_row(row.trim()) catch mistake {
     @add_batch()
     fail BadRow { number: @rows_read, mistake }
   }
 
-  @batch.push(parsed)
+  @batch.push(parsed else return)
   if @batch.size == batch_size { @add_batch() }
 }
 
@@ -56,7 +54,11 @@ pub fn Parser.finish(take self) -> Trace fails BadRow {
   take @trace
 }
 
-fn Parser.parse_row(edit self, text: [u8]) -> Row fails Mistake {
+// Returns none for a blank row or a comment.
+fn Parser.parse_row(edit self, text: [u8]) -> Row? fails Mistake {
+  if text.has('\r') { fail :run_together }
+  if text.is_empty() or text[0] == '#' { return none }
+
   (action_word, after_action) = cut_word(text)
   action = parse_action(action_word) else fail :unknown_action
   (address_word, rest) = cut_word(after_action)
@@ -106,9 +108,27 @@ fn Parser.line_named(edit self, name: [u8]) -> LineId {
   if @line_ids.get(name) is some(line) { return line }
 
   if name.is_empty() { fail Mistake.no_line }
+  if holds_event(name) { fail Mistake.run_together }
   line = @trace.add_line(name.utf8() else fail Mistake.not_utf8)
   @line_ids[name] = line
   line
+}
+
+// Whether a line's name holds the start of another row: an action, an address and something more.
+// The action may end a longer word, since nothing parts it from the name that it was joined to.
+fn holds_event(name: [u8]) -> Bool {
+  var rest = name
+  while not rest.is_empty() {
+    (word, after_word) = cut_word(rest)
+    if Action.all.any(action => word.ends_with(action.name)) {
+      (address, after_address) = cut_word(after_word)
+      if parse_address(address) is not none and not after_address.is_empty() { return true }
+    }
+
+    rest = after_word
+  }
+
+  false
 }
 
 const blanks = ascii_set(" \t")

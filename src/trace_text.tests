@@ -122,6 +122,33 @@ test "a trace with rows lost, repeated or swapped is refused at its first mistak
   }
 }
 
+test "a name is refused only if it has an action, blanks, a valid address and another blank" {
+  refused = each("use 2 b", "reuse\t0xF \tb", "malloc 2 in f", "use use 2 b", "free x use 2 b")
+  expect mistake_in("alloc 1 8 {refused}") == :run_together
+
+  accepted =
+    each("use 2 ", "use2 b", "used 2 b", "USE 2 b", "use 0x b", "use\u{c}2 b", "use 2\u{c}b")
+  expect mistake_in("alloc 1 8 {accepted}") is none
+  expect mistake_in("alloc 1 8 use 18446744073709551616 b") is none
+}
+
+test "a carriage return is refused anywhere inside a row, and allowed at its ends" {
+  row = each("alloc 10 80 a.c", "# a note")
+  for at in 0..=row.size {
+    expected: Mistake? = if 0 < at < row.size { :run_together } else { none }
+    expect mistake_in("{row[..at]}\r{row[at..]}") == expected
+  }
+}
+
+test "a mistake before rows that run together is still the one that's reported" {
+  row = each("use 1 ause 1 b", "# a\rb")
+  expect first_bad_row("alloc 1 8 a\nuse 2 a\n{row}") == BadRow { number: 2, mistake: :not_live }
+}
+
+test "an event that's joined to the end of a comment is part of the comment" {
+  expect parse("alloc 1 8 a\n# next phaseuse 1 b").events.size == 1
+}
+
 fn pick(edit rng: random.Rng, choices: [Text]) -> Text { choices[rng.below(choices.size)] }
 
 // Writes an event in any of the ways that a trace may, with a name that can look like part of one.
