@@ -1,16 +1,11 @@
 # Notes
 
 ## Open questions about the spec
-- **Should a step that can't lower the peak still go by area?** When two moments tie for the peak, no single change may help. The spec's rule is followed to the letter, so the largest area wins, even if that change touches neither moment. It then uses up one of the allowed changes. So with five such lines, the default run proposes nothing even where two changes would halve the peak, and `-n 7` lists all five as "none yet" before those two. The alternative is to prefer, among ties, a change that lowers one of the tied moments.
-- **What becomes of a block that's never used?** It has no first or last use. It counts as idle all its life, and belongs to the line that allocates it: allocated on first use, it's never allocated at all. The report says how many such blocks a change drops, since the trace may just have missed their uses. Freeing earlier leaves its free where it is, and the report says so. The alternative is to free it just after its allocation.
-- **What becomes of a block that's never freed?** It has no freeing line, so the change is to add a free, and is listed under the line that allocates it. If the program does free some of that line's blocks, the report says how many to skip.
-- **Should a trace have to say that it's complete?** A job that's killed for lack of memory leaves one that's cut short. It's read as a whole run, so the advice may be to free or drop a block that the job would have used later. The alternative is an `end` row, and a warning if it's missing.
-- **May `--out` replace a file when the trace comes through a pipe?** It does, so `cat t | lowpeak - -o t` loses the recorded trace. A pipe doesn't say where it came from, so the alternative is to refuse every `--out` that exists.
-- **What is time?** The spec gives no trace format. Time is counted in events, so an area is in bytes times events.
+None.
 
 ## Rules that must always hold
 1. A proposal never takes a block away while my program still uses it.
-2. Each step is the change that lowers the current peak most, and of those that tie, the one that saves the most area.
+2. Each step lowers the peak as much as any one change could, with ties settled by area. If none lowers it, the step is the change with the largest area among those with idle bytes at the peak's place.
 3. The peak that I'm promised is the peak of live bytes in the rewritten trace.
 4. I'm never given more changes than I asked for, or the same change twice.
 5. The heap replay never gives two live blocks the same bytes.
@@ -19,9 +14,14 @@
 8. If two event rows lose the line feed between them, I get a refusal, and never advice.
 
 ## Other rules
+- Time is counted in events, so an area is in bytes times events.
+- A block that's never used is idle all its life, and belongs to the line that allocates it: allocated on first use, it's never allocated at all. The report says how many such blocks a change drops, since the trace may just have missed their uses. Freeing earlier leaves its free where it is, and the report says so.
+- A block that's never freed has no freeing line, so the change is to add a free, and is listed under the line that allocates it. If the program does free some of that line's blocks, the report says how many to skip.
+- A trace that's cut short is read as a whole run, with no warning. So the advice may be to free or drop a block that the job would have used later.
 - A line that both allocates and frees offers separate changes, and each counts toward the limit.
 - If changes tie on area too, the line that appears first in the trace wins. For one line, allocating later comes before freeing earlier, and that before adding a free.
-- Steps at the end of a plan that lower nothing are left out. A step that gains nothing is shown only if a later one gains.
+- Steps at the end of a plan that lower nothing are left out. A step that gains nothing counts toward the limit, and is shown, as "none yet", only if a later one gains.
+- For a step that gains nothing, the peak's place is the event in the latest `Peak:` row. One idle byte there is enough, and more give no advantage.
 - A stretch's length counts the allocation or free itself, and each event that it moves past, in the trace as it was recorded. So one that moves past one event is idle for 2. One that's already next to its use isn't idle at all, and no stretch has a length of 1. Idle time between two uses doesn't count.
 - A block that's never used is idle from its allocation through its free, both included. A block that's never freed is measured as if its free were one more event, after the trace's last.
 - A peak's place is the first event that reaches it. Events are numbered from 1, as in the recorded trace, and comments don't count. If a moved allocation reaches it, its place is the first use that the allocation moved to.
@@ -29,6 +29,6 @@
 - The simulated heap is best fit, with 16-byte alignment and no headers. Its size doesn't affect the choice of changes, but the report warns if they make it larger.
 - A trace is refused at its first mistake, which includes using or freeing an address that isn't live, such as a recorded `free(NULL)`, and allocating one that is.
 - A trace can have up to 4 billion events, and allocate up to 2^62 bytes in all.
-- `--out` can't name the trace's own file, even if that's given as standard input.
+- `--out` can't name the trace's own file, even if that's given as standard input. If the trace comes through a pipe, `--out` may replace any file, since a pipe doesn't say where it came from.
 - If `--out` is the file that the report is printed to, the rewritten trace follows the report there. If the report can't be printed, nothing is saved.
 - `--out` is saved whole or not at all. A run that's stopped while it saves may leave a hidden `.saving~` file beside it.
