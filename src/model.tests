@@ -31,6 +31,28 @@ pub fn random_rows(seed: u32, count: Int) -> List<Row> {
   rows
 }
 
+// A job whose phases each allocate their buffers at the top, and free them at the bottom. Often no
+// single change lowers its peak.
+pub fn phased_rows(seed: u32) -> List<Row> {
+  var rng = random.new(seed), rows = List<Row>()
+  for _ in 0..1 + rng.below(3) {
+    var buffers = List<Row>()
+    for address in 0..2 + rng.below(2) {
+      size = [0, 1, 10, 10, 30][rng.below(5)]
+      buffers.push(Row { action: "alloc", block: rows.size + address, address, size, line: "" })
+    }
+
+    rows.extend(buffers)
+    for action in ["use", "free"] {
+      rng.shuffle(edit buffers)
+      for buffer in buffers { rows.push(Row { ..buffer, action }) }
+    }
+  }
+
+  for at in 0..rows.size { rows[at].line = "l{at}" }
+  rows
+}
+
 pub fn text_of(rows: [Row]) -> Text {
   var text = ""
   for row in rows {
@@ -141,6 +163,16 @@ fn area_of(rows: [Row], change: Edit) -> Int {
   rows_of(rows, change).sum(row => block_area(rows, change, row))
 }
 
+// Whether a change would end a stretch that has at least one byte idle at this recorded event.
+fn is_idle_at(rows: [Row], change: Edit, place: Int) -> Bool {
+  rows_of(rows, change).filter(row => block_area(rows, change, row) > 0).any(row => {
+    allocated = first_of(rows, "alloc", row.block) else panic("every block is allocated")
+    end = first_of(rows, "free", row.block) else rows.size
+    side = if change.kind == "allocate_later" { rows[..place + 1] } else { rows[place..] }
+    allocated <= place <= end and first_of(side, "use", row.block) is none
+  })
+}
+
 // The line of the use that borders a change's largest stretch. The oldest block wins a tie.
 pub fn main_use_of(rows: [Row], change: Edit) -> Text? {
   used = rows_of(rows, change)
@@ -180,7 +212,12 @@ pub fn greedy(recorded: [Row], limit: Int) -> List<Choice> {
       }
     })
 
-    best = tried.min_by(choice => (choice.peak, -choice.area)) else break
+    place = choices.last()?.place else place_of_peak(recorded, recorded, [])
+    gaining = tried.filter(choice => choice.peak < peak_of(rows))
+    at_peak = tried.filter(choice => is_idle_at(recorded, choice.change, place))
+    best = gaining.min_by(choice => (choice.peak, -choice.area))
+      else at_peak.min_by(choice => -choice.area)
+      else break
     rows = apply(rows, best.change)
     edits.retain(change => change != best.change)
     choices.push(best)

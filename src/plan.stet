@@ -37,14 +37,30 @@ pub spec fn is_step_after(step: Step, trace: Trace, made: [Change]) -> Bool {
     and is_peak_with(step.peak, trace, made + [step.change])
 }
 
-// Whether no other change would leave a lower peak, or an equal one and save more area.
+// Whether no other change would leave a lower peak. If this one lowers the peak, it has the largest
+// area of those that tie. Otherwise it has the largest of those that are idle at the peak's place.
 pub spec fn is_best_change(change: Change, trace: Trace, made: [Change]) -> Bool {
+  left = peak_with(trace, made + [change])
+  if left >= peak_with(trace, made) {
+    return no_change_gains(trace, made) and every peak: Peak {
+      if is_peak_with(peak, trace, made) { is_largest_idle_at(peak.time, change, trace, made) }
+    }
+  }
+
   every other: Change {
-    peak_with(trace, made + [change]) <= peak_with(trace, made + [other])
-      and if peak_with(trace, made + [change]) == peak_with(trace, made + [other])
-          and not made.has(other) {
-            area_saved(trace, change, trace.blocks) >= area_saved(trace, other, trace.blocks)
-          }
+    left <= peak_with(trace, made + [other])
+      and if left == peak_with(trace, made + [other]) and not made.has(other) {
+        area_saved(trace, change, trace.blocks) >= area_saved(trace, other, trace.blocks)
+      }
+  }
+}
+
+// Whether a change has idle bytes at a time, and the largest area of those left that do.
+pub spec fn is_largest_idle_at(time: Int, change: Change, trace: Trace, made: [Change]) -> Bool {
+  bytes_saved(trace, change, trace.blocks, time) > 0 and every other: Change {
+    if bytes_saved(trace, other, trace.blocks, time) > 0 and not made.has(other) {
+      area_saved(trace, change, trace.blocks) >= area_saved(trace, other, trace.blocks)
+    }
   }
 }
 
@@ -115,9 +131,10 @@ pub fn choose(trace: Trace, max_changes: Size) -> Plan {
       or no_change_gains(trace, changes_in(steps[..useful_steps]))
 
     spec made = changes_in(steps)
-    top = curve.top
-    best = best_group(curve, groups)
-    proof best_group_is_best_change(curve, trace, made, groups, best)
+    peak = curve.peak()
+    proof some_group_is_idle(lowest, trace, made, groups, peak.time)
+    best = best_group(curve, groups, peak)
+    proof best_group_is_best_change(curve, trace, made, groups, peak, best)
 
     // Without this step, the proof is a long search.
     proof other_groups_are_left(groups, trace, made, best)
@@ -131,7 +148,7 @@ pub fn choose(trace: Trace, max_changes: Size) -> Plan {
 
     proof top_is_the_peak(curve, trace, made + [group.change])
     steps.push(Step { change: group.change, totals: group.totals, peak: curve.peak() })
-    if curve.top < top { useful_steps = steps.size }
+    if curve.top < peak.bytes { useful_steps = steps.size }
   }
 
   prove if curve.top <= lowest { no_change_gains(trace, changes_in(steps)) } by {
@@ -161,30 +178,41 @@ spec fn top_left_by(group: Group, curve: Curve) -> Int {
   curve.top_without(group.savings, curve.size())
 }
 
-// Whether no other group would leave a lower top, or an equal one and save more area.
-spec fn is_best_of(best: Group, groups: [Group], curve: Curve) -> Bool {
-  every other in groups {
+spec fn is_idle_at(group: Group, time: Int) -> Bool { bytes_in(group.savings.runs, time) > 0 }
+
+// Whether a group is idle at the peak's place, no other would leave a lower top, and none that's
+// idle there would leave an equal one and save more area.
+spec fn is_best_of(best: Group, groups: [Group], curve: Curve, place: Int) -> Bool {
+  is_idle_at(best, place) and every other in groups {
     top_left_by(best, curve) <= top_left_by(other, curve)
-      and if top_left_by(best, curve) == top_left_by(other, curve) {
+      and if top_left_by(best, curve) == top_left_by(other, curve) and is_idle_at(other, place) {
         best.totals.area >= other.totals.area
       }
   }
 }
 
-// Returns the position of the first group that leaves the lowest top.
-fn best_group(curve: Curve, groups: [Group]) -> Int {
-  require groups.size > 0
+// Returns the position of the first group that leaves the lowest top, of those with idle bytes at
+// the peak's place. No other group could lower the top.
+fn best_group(curve: Curve, groups: [Group], peak: Peak) -> Int {
+  proved require peak.time < curve.size() and peak.bytes == curve.level(peak.time) == curve.top
+  proved require any group in groups { is_idle_at(group, peak.time) }
   proved require idle.largest_first(groups)
-  claim 0 <= result < groups.size and is_best_of(groups[result], groups, curve)
+  claim 0 <= result < groups.size and is_best_of(groups[result], groups, curve, peak.time)
 
-  peak = curve.peak()
-  var best = 0, best_top = peak.bytes
+  // Starting above the peak lets a group win even if it gains nothing.
+  var best = 0, best_top = peak.bytes + 1
   for at, group in groups {
-    invariant top_left_by(groups[best], curve) <= best_top
-    invariant every i in 0..at { top_left_by(groups[i], curve) >= best_top }
+    invariant if best_top > peak.bytes {
+      every i in 0..at { not is_idle_at(groups[i], peak.time) }
+    } else {
+      best < at
+        and top_left_by(groups[best], curve) == best_top
+        and is_best_of(groups[best], groups[..at], curve, peak.time)
+    }
 
     // A change can't gain more than it saves at the peak, which rules most out with no tree walk.
-    if peak.bytes - group.savings.bytes_at(peak.time) >= best_top { continue }
+    idle_bytes = group.savings.bytes_at(peak.time)
+    if idle_bytes == 0 or peak.bytes - idle_bytes >= best_top { continue }
 
     top = curve.top_after(group.savings)
     if top < best_top { (best, best_top) = (at, top) }

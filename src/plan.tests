@@ -26,7 +26,7 @@ const twin_peaks = """
   """
 
 test "a step that gains nothing is kept if it leads to one that does" {
-  expect steps_for(twin_peaks, 5) == ["allocate_later b: 60 at 1", "allocate_later a: 50 at 1"]
+  expect steps_for(twin_peaks, 5) == ["allocate_later a: 60 at 7", "allocate_later b: 50 at 1"]
   expect steps_for(twin_peaks, 1).is_empty()
 }
 
@@ -54,7 +54,7 @@ test "an empty trace needs no changes" {
 }
 
 test "the plan is the model's" (seed: u32) {
-  rows = model.random_rows(seed, Int(seed % 47))
+  rows = each(model.random_rows(seed, Int(seed % 47)), model.phased_rows(seed))
   trace = parse(model.text_of(rows))
   limit = each(1, 3, 20)
   plan = choose(trace, limit)

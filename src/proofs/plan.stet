@@ -160,20 +160,66 @@ proof fn top_left_is_the_next_peak(curve: Curve, trace: Trace, made: [Change], g
   }
 }
 
+proof fn nothing_idle_nothing_saved(trace: Trace, made: [Change], more: [Change], time: Int) {
+  require every change: Change {
+    made.has(change) or bytes_saved(trace, change, trace.blocks, time) <= 0
+  }
+
+  claim level(trace, made + more, time) >= level(trace, made, time)
+
+  last = more.last() else return
+  earlier = more[..more.size - 1]
+  nothing_idle_nothing_saved(trace, made, earlier, time)
+  one_more_change(trace, made + earlier, last, time)
+}
+
+proof fn idle_changes_have_groups(trace: Trace, made: [Change], groups: [Group], time: Int) {
+  require 0 <= time <= trace.events.size
+  require are_groups_left(groups, trace, made) and has_every_group(groups, trace, made)
+  claim every change: Change {
+    made.has(change)
+      or bytes_saved(trace, change, trace.blocks, time) <= 0
+      or any group in groups { group.change == change and is_idle_at(group, time) }
+  } by {
+    no_area_no_savings(trace, change, trace.blocks, time)
+  }
+}
+
+// Making every change would lower a level that's above the lowest peak, so one of those that are
+// left has idle bytes there.
+proof fn some_group_is_idle(lowest: Int, trace: Trace, made: [Change], groups: [Group], time: Int) {
+  require is_most_in_use(lowest, trace)
+  require 0 <= time <= trace.events.size and level(trace, made, time) > lowest
+  require are_groups_left(groups, trace, made) and has_every_group(groups, trace, made)
+  claim any group in groups { is_idle_at(group, time) }
+
+  more = trace.blocks.map(block => meaning.alloc_change(trace, block))
+    + trace.blocks.map(block => meaning.free_change(trace, block))
+  prove has_every_change(trace, made + more)
+  most_in_use_is_lowest(lowest, trace, made + more)
+  curve_follows_held(trace, made + more, time)
+  idle_changes_have_groups(trace, made, groups, time)
+  if every group in groups { not is_idle_at(group, time) } {
+    nothing_idle_nothing_saved(trace, made, more, time)
+  }
+}
+
 // The best of the groups is the best of all changes, since those that have no group gain nothing.
 proof fn best_group_is_best_change(
   curve: Curve,
   trace: Trace,
   made: [Change],
   groups: [Group],
+  peak: Peak,
   best: Int,
 ) {
-  require is_curve_with(curve, trace, made)
+  require is_curve_with(curve, trace, made) and is_peak_with(peak, trace, made)
   require are_groups_left(groups, trace, made) and has_every_group(groups, trace, made)
-  require 0 <= best < groups.size and is_best_of(groups[best], groups, curve)
+  require 0 <= best < groups.size and is_best_of(groups[best], groups, curve, peak.time)
   claim is_best_change(groups[best].change, trace, made)
 
   chosen = groups[best].change
+  idle_changes_have_groups(trace, made, groups, peak.time)
   more_changes_never_raise_the_peak(trace, made, chosen)
   prove every group in groups {
     top_left_by(group, curve) == peak_with(trace, made + [group.change])
