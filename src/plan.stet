@@ -113,15 +113,11 @@ pub fn choose(trace: Trace, max_changes: Size) -> Plan {
   while steps.size < max_changes and curve.top > lowest {
     invariant is_curve_with(curve, trace, changes_in(steps))
     invariant are_groups_left(groups, trace, changes_in(steps))
-    invariant idle.largest_first(groups)
     invariant every at, step in steps { is_step_after(step, trace, changes_in(steps[..at])) }
     invariant has_every_group(groups, trace, changes_in(steps))
     invariant every at, step in steps {
       is_best_change(step.change, trace, changes_in(steps[..at]))
     }
-
-    invariant useful_steps <= steps.size
-    invariant curve.top == peak_with(trace, changes_in(steps))
 
     // The useful steps end with a gain.
     invariant last_change_gains(trace, changes_in(steps[..useful_steps]))

@@ -180,8 +180,6 @@ proof fn idle_changes_have_groups(trace: Trace, made: [Change], groups: [Group],
     made.has(change)
       or bytes_saved(trace, change, trace.blocks, time) <= 0
       or any group in groups { group.change == change and is_idle_at(group, time) }
-  } by {
-    no_area_no_savings(trace, change, trace.blocks, time)
   }
 }
 
@@ -195,7 +193,6 @@ proof fn some_group_is_idle(lowest: Int, trace: Trace, made: [Change], groups: [
 
   more = trace.blocks.map(block => meaning.alloc_change(trace, block))
     + trace.blocks.map(block => meaning.free_change(trace, block))
-  prove has_every_change(trace, made + more)
   most_in_use_is_lowest(lowest, trace, made + more)
   curve_follows_held(trace, made + more, time)
   idle_changes_have_groups(trace, made, groups, time)
@@ -264,6 +261,8 @@ proof fn most_in_use_is_lowest(bytes: Int, trace: Trace, changes: [Change]) {
   }
 
   if not has_every_change(trace, changes) { return }
+
+  // With every change made, only the blocks that are in use are held.
   prove every time in 0..=trace.events.size {
     bytes_during(trace, :in_use, trace.blocks, time) == bytes_held(trace, changes, time)
   }

@@ -29,6 +29,7 @@ proof fn only_one_block_changes(trace: Trace, changes: [Change], time: Int) {
   claim bytes_before(trace, changes, time + 1)
     == others + size_before(trace, changes, trace.blocks[id], time + 1)
 
+  // Just before the event, only its own block can differ from what's held during it.
   sum_differs_at(
     trace.blocks,
     id,
