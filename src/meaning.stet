@@ -70,20 +70,22 @@ pub spec fn peak_of(blocks: [Block], events: [Event]) -> Int {
   max(peak_of(blocks, events[..events.size - 1]), live_bytes(blocks, events))
 }
 
-// Whether a block would be held at a time of the recorded trace, if these changes were made.
+// Whether a block would be held at a time of the recorded trace, if these changes were made. An
+// allocation or free that's already next to its use stays put.
 pub spec fn is_held(trace: Trace, changes: [Change], block: Block, time: Int) -> Bool {
   is_later = changes.has(alloc_change(trace, block))
   is_earlier = changes.has(free_change(trace, block))
   freed: Int = block.freed else trace.events.size
   uses = block.uses else return not is_later and block.allocated <= time <= freed
-  (if is_later { uses.first } else { block.allocated }) <= time
-    and time <= (if is_earlier { Int(uses.last) } else { freed })
+  (if is_later and block.allocated + 1 < uses.first { uses.first } else { block.allocated }) <= time
+    and time <= (if is_earlier and uses.last + 1 < freed { Int(uses.last) } else { freed })
 }
 
 pub spec fn size_held(trace: Trace, changes: [Change], block: Block, time: Int) -> Int {
   if is_held(trace, changes, block, time) { block.size } else { 0 }
 }
 
+// The memory curve if these changes were made.
 pub spec fn bytes_held(trace: Trace, changes: [Change], time: Int) -> Int {
   claim result >= 0
 
@@ -151,21 +153,6 @@ pub spec fn longest_idle(trace: Trace, change: Change, blocks: [Block]) -> Int {
 
   last = blocks.last() else return 0
   max(longest_idle(trace, change, blocks[..blocks.size - 1]), idle_length(trace, change, last))
-}
-
-// A block's share of the memory curve: its recorded life, less the stretches that have been ended.
-pub spec fn size_on_curve(trace: Trace, changes: [Change], block: Block, time: Int) -> Int {
-  before = alloc_change(trace, block)
-  after = free_change(trace, block)
-  size_held(trace, [], block, time)
-    - (if changes.has(before) { size_saved(trace, before, block, time) } else { 0 })
-    - (if changes.has(after) { size_saved(trace, after, block, time) } else { 0 })
-}
-
-// The memory curve if these changes were made. It differs from `bytes_held` only in that an event
-// that's already next to its use keeps its own time.
-pub spec fn level(trace: Trace, changes: [Change], time: Int) -> Int {
-  trace.blocks.sum(block => size_on_curve(trace, changes, block, time))
 }
 
 pub spec fn has_every_change(trace: Trace, changes: [Change]) -> Bool {

@@ -4,8 +4,7 @@ part proofs/plan
 import ./curve { Curve, Peak }
 import ./idle { Change, Group, Totals }
 import ./meaning {
-  area_saved, bytes_held, bytes_saved, has_every_change, idle_length, level, peak_with, size_held,
-  size_on_curve,
+  area_saved, bytes_held, bytes_saved, has_every_change, idle_length, peak_with, size_held,
 }
 import ./profile { Span, bytes_in }
 import ./trace { Block, Time, Trace }
@@ -26,8 +25,8 @@ pub spec fn changes_in(steps: [Step]) -> [Change] { steps.map(step => step.chang
 // Whether this is the peak with these changes, at the first time that the curve reaches it.
 pub spec fn is_peak_with(peak: Peak, trace: Trace, changes: [Change]) -> Bool {
   peak.bytes == peak_with(trace, changes)
-    and level(trace, changes, peak.time) == peak.bytes
-    and every time in 0..peak.time { level(trace, changes, time) < peak.bytes }
+    and bytes_held(trace, changes, peak.time) == peak.bytes
+    and every time in 0..peak.time { bytes_held(trace, changes, time) < peak.bytes }
 }
 
 // Whether a step is a change that hasn't been made yet, with its true totals and peak.
@@ -137,7 +136,7 @@ pub fn choose(trace: Trace, max_changes: Size) -> Plan {
     group = groups.remove(best)
     curve.lower(group.savings)
     prove every time in 0..curve.size() {
-      curve.level(time) == level(trace, made + [group.change], time)
+      curve.level(time) == bytes_held(trace, made + [group.change], time)
     } by {
       one_more_change(trace, made, group.change, time)
     }
@@ -156,15 +155,15 @@ pub fn choose(trace: Trace, max_changes: Size) -> Plan {
 }
 
 fn lowest_peak(trace: Trace) -> Int {
-  claim is_most_in_use(result, trace) and is_lowest_peak(result, trace)
+  claim is_most_needed(result, trace) and is_lowest_peak(result, trace)
 
-  curve = Curve(levels(trace, :in_use))
+  curve = Curve(levels(trace, :needed))
   proof curve.top_is_a_level()
   prove every changes: List<Change> {
     curve.top <= peak_with(trace, changes)
       and if has_every_change(trace, changes) { curve.top == peak_with(trace, changes) }
   } by {
-    most_in_use_is_lowest(curve.top, trace, changes)
+    most_needed_is_lowest(curve.top, trace, changes)
   }
 
   curve.top
@@ -217,13 +216,17 @@ fn best_group(curve: Curve, groups: [Group], peak: Peak) -> Int {
   best
 }
 
-// A block's life as it was recorded, or just from its first use through its last.
-type Life = held | in_use
+// A block's life as it was recorded, or without its idle stretches.
+type Life = held | needed
 
 fn Life.span(self, block: Block, end: Time) -> Span? {
-  if self is :held { return idle.held(block, end) }
-  uses = try block.uses
-  Span { from: uses.first, until: uses.last + 1 }
+  held = idle.held(block, end)
+  if self is :held { return held }
+  if block.uses is none { return none }
+  Span {
+    from: idle.stretch_before(block, end)?.until else held.from,
+    until: idle.stretch_after(block, end)?.from else held.until,
+  }
 }
 
 // Returns the live bytes at each time through the trace's end, if blocks had this life.

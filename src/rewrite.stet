@@ -9,18 +9,26 @@ import ./meaning {
   Stage, alloc_change, free_change, makes_sense, stage, bytes_held, size_held, live_bytes,
   most_held_before, peak_of, peak_with,
 }
-import ./trace { Block, Event, Trace }
+import ./trace { Block, Event, Time, Trace }
 
 pub spec fn uses_in(events: [Event]) -> [Event] { events.filter(event => event.action is :use) }
 
-// Which of a block's events are made by a line that changes.
+// Whether a block's allocation and its free leave their places. A free that's added counts too.
 data Moves { alloc: Bool, free: Bool }
 
-spec fn moves_of(trace: Trace, changes: [Change], block: Block) -> Moves {
+fn moves_if(block: Block, is_later: Bool, is_earlier: Bool) -> Moves {
+  // A block that's allocated on first use, and never used, isn't allocated or freed.
+  uses = block.uses else return Moves { alloc: is_later, free: is_later }
+
+  // An event that's already next to its use stays put.
   Moves {
-    alloc: changes.has(alloc_change(trace, block)),
-    free: changes.has(free_change(trace, block)),
+    alloc: is_later and Int(uses.first) - block.allocated > 1,
+    free: is_earlier and not (block.freed is some(freed) and Int(freed) - uses.last <= 1),
   }
+}
+
+spec fn moves_of(trace: Trace, changes: [Change], block: Block) -> Moves {
+  moves_if(block, changes.has(alloc_change(trace, block)), changes.has(free_change(trace, block)))
 }
 
 fn find_moves(trace: Trace, changes: [Change]) -> List<Moves> {
@@ -36,10 +44,13 @@ fn find_moves(trace: Trace, changes: [Change]) -> List<Moves> {
     is_made[change.index()] = true
   }
 
-  trace.blocks.map(block => Moves {
-    alloc: is_made[idle.change_before(trace, block).index()],
-    free: is_made[idle.change_after(trace, block).index()],
-  })
+  trace.blocks.map(
+    block => moves_if(
+      block,
+      is_later: is_made[idle.change_before(trace, block).index()],
+      is_earlier: is_made[idle.change_after(trace, block).index()],
+    )
+  )
 }
 
 pub fn apply(trace: Trace, changes: [Change]) -> List<Event> {
@@ -72,29 +83,18 @@ pub fn apply(trace: Trace, changes: [Change]) -> List<Event> {
 
     proof only_one_block_changes(trace, changes, time)
     moved = moves[event.block]
-    if not moved.alloc and not moved.free {
-      events.push(event)
-      continue
-    }
-
     block = trace.blocks[event.block]
-    uses = block.uses else {
-      // A block that's allocated on first use, and never used, isn't allocated or freed.
-      if not moved.alloc { events.push(event) }
-      continue
-    }
-
     match event.action {
       :alloc => if not moved.alloc { events.push(event) }
       :free => if not moved.free { events.push(event) }
       :use => {
-        if moved.alloc and time == uses.first {
+        if moved.alloc and block.uses?.first == Time(time) {
           events.push(Event { ..event, action: :alloc, line: trace.line_at(block.allocated) })
         }
 
         events.push(event)
-        if moved.free and time == uses.last {
-          line = trace.line_at(block.freed else uses.last)
+        if moved.free and block.uses?.last == Time(time) {
+          line = trace.line_at(block.freed else Time(time))
           events.push(Event { ..event, action: :free, line })
         }
       }

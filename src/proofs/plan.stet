@@ -1,13 +1,13 @@
 // The terms and lemmas of the plan's proofs.
 part of plan
 
+// A block is needed while even its own two changes would leave it held.
 spec fn size_during(trace: Trace, life: Life, block: Block, time: Int) -> Int {
   match life {
     :held => size_held(trace, [], block, time)
-    :in_use => if block.uses is some(uses) and uses.first <= time <= uses.last {
-      block.size
-    } else {
-      0
+    :needed => {
+      changes = [meaning.alloc_change(trace, block), meaning.free_change(trace, block)]
+      size_held(trace, changes, block, time)
     }
   }
 }
@@ -19,45 +19,25 @@ spec fn bytes_during(trace: Trace, life: Life, blocks: [Block], time: Int) -> In
 // Whether this is the memory curve once these changes are made.
 spec fn is_curve_with(curve: Curve, trace: Trace, changes: [Change]) -> Bool {
   curve.size() == trace.events.size + 1
-    and every time in 0..curve.size() { curve.level(time) == level(trace, changes, time) }
+    and every time in 0..curve.size() { curve.level(time) == bytes_held(trace, changes, time) }
 }
 
 proof fn one_more_change(trace: Trace, made: [Change], change: Change, time: Int) {
-  claim level(trace, made + [change], time)
-    == level(trace, made, time)
+  claim bytes_held(trace, made + [change], time)
+    == bytes_held(trace, made, time)
       - if made.has(change) { 0 } else { bytes_saved(trace, change, trace.blocks, time) }
 }
 
-// The curve is never below what's held, and where it's above, that much is held at the next event
-// or was at the one before.
-proof fn curve_follows_held(trace: Trace, changes: [Change], time: Int) {
+// The curve goes on for one time after the last event, where it can't rise.
+proof fn curve_is_within_peak(trace: Trace, changes: [Change], time: Int) {
   require 0 <= time <= trace.events.size
-  claim bytes_held(trace, changes, time) <= level(trace, changes, time)
-  claim level(trace, changes, time) <= peak_with(trace, changes)
+  claim bytes_held(trace, changes, time) <= peak_with(trace, changes)
 
+  if time < trace.events.size { return }
   sum_le(
     trace.blocks,
     block => size_held(trace, changes, block, time),
-    block => size_on_curve(trace, changes, block, time),
-  )
-  if trace.events.size == 0 { return }
-  near = if time == trace.events.size {
-    time - 1
-  } else if trace.events[time].action is :free {
-    time - 1
-  } else if trace.events[time].action is :alloc
-      and time + 1 < trace.events.size
-      and trace.blocks[trace.events[time].block].uses is some(uses)
-      and uses.first == time + 1 {
-    time + 1
-  } else {
-    time
-  }
-
-  sum_le(
-    trace.blocks,
-    block => size_on_curve(trace, changes, block, time),
-    block => size_held(trace, changes, block, near),
+    block => size_held(trace, changes, block, time - 1),
   )
 }
 
@@ -66,16 +46,14 @@ proof fn top_is_the_peak(curve: Curve, trace: Trace, changes: [Change]) {
   claim curve.top == peak_with(trace, changes)
 
   curve.top_is_a_level()
-  prove every time in 0..curve.size() {
-    bytes_held(trace, changes, time) <= curve.level(time) <= peak_with(trace, changes)
-  } by {
-    curve_follows_held(trace, changes, time)
+  prove every time in 0..curve.size() { curve.level(time) <= peak_with(trace, changes) } by {
+    curve_is_within_peak(trace, changes, time)
   }
 }
 
 proof fn curve_starts_as_recorded(trace: Trace) {
   claim every time in 0..=trace.events.size {
-    level(trace, [], time) == bytes_during(trace, :held, trace.blocks, time)
+    bytes_held(trace, [], time) == bytes_during(trace, :held, trace.blocks, time)
   }
 }
 
@@ -100,14 +78,16 @@ proof fn other_groups_are_left(groups: [Group], trace: Trace, made: [Change], at
 }
 
 proof fn higher_curve_higher_peak(trace: Trace, a: [Change], b: [Change]) {
-  require every time in 0..=trace.events.size { level(trace, a, time) >= level(trace, b, time) }
+  require every time in 0..=trace.events.size {
+    bytes_held(trace, a, time) >= bytes_held(trace, b, time)
+  }
+
   claim peak_with(trace, a) >= peak_with(trace, b)
 
   prove every time in 0..trace.events.size {
     bytes_held(trace, b, time) <= peak_with(trace, a)
   } by {
-    curve_follows_held(trace, a, time)
-    curve_follows_held(trace, b, time)
+    curve_is_within_peak(trace, a, time)
   }
 }
 
@@ -127,7 +107,7 @@ proof fn no_group_no_gain(trace: Trace, made: [Change], change: Change) {
   claim peak_with(trace, made + [change]) >= peak_with(trace, made)
 
   prove every time in 0..=trace.events.size {
-    level(trace, made + [change], time) >= level(trace, made, time)
+    bytes_held(trace, made + [change], time) >= bytes_held(trace, made, time)
   } by {
     one_more_change(trace, made, change, time)
     no_area_no_savings(trace, change, trace.blocks, time)
@@ -152,11 +132,11 @@ proof fn top_left_is_the_next_peak(curve: Curve, trace: Trace, made: [Change], g
   changes = made + [group.change]
   prove every time in 0..curve.size() {
     bytes_held(trace, changes, time)
-      <= curve.level(time) - bytes_in(group.savings.runs, time)
+      == curve.level(time) - bytes_in(group.savings.runs, time)
       <= peak_with(trace, changes)
   } by {
     one_more_change(trace, made, group.change, time)
-    curve_follows_held(trace, changes, time)
+    curve_is_within_peak(trace, changes, time)
   }
 }
 
@@ -165,7 +145,7 @@ proof fn nothing_idle_nothing_saved(trace: Trace, made: [Change], more: [Change]
     made.has(change) or bytes_saved(trace, change, trace.blocks, time) <= 0
   }
 
-  claim level(trace, made + more, time) >= level(trace, made, time)
+  claim bytes_held(trace, made + more, time) >= bytes_held(trace, made, time)
 
   last = more.last() else return
   earlier = more[..more.size - 1]
@@ -186,15 +166,15 @@ proof fn idle_changes_have_groups(trace: Trace, made: [Change], groups: [Group],
 // Making every change would lower a level that's above the lowest peak, so one of those that are
 // left has idle bytes there.
 proof fn some_group_is_idle(lowest: Int, trace: Trace, made: [Change], groups: [Group], time: Int) {
-  require is_most_in_use(lowest, trace)
-  require 0 <= time <= trace.events.size and level(trace, made, time) > lowest
+  require is_most_needed(lowest, trace)
+  require 0 <= time <= trace.events.size and bytes_held(trace, made, time) > lowest
   require are_groups_left(groups, trace, made) and has_every_group(groups, trace, made)
   claim any group in groups { is_idle_at(group, time) }
 
   more = trace.blocks.map(block => meaning.alloc_change(trace, block))
     + trace.blocks.map(block => meaning.free_change(trace, block))
-  most_in_use_is_lowest(lowest, trace, made + more)
-  curve_follows_held(trace, made + more, time)
+  most_needed_is_lowest(lowest, trace, made + more)
+  curve_is_within_peak(trace, made + more, time)
   idle_changes_have_groups(trace, made, groups, time)
   if every group in groups { not is_idle_at(group, time) } {
     nothing_idle_nothing_saved(trace, made, more, time)
@@ -233,46 +213,47 @@ proof fn best_group_is_best_change(
   }
 }
 
-spec fn is_most_in_use(bytes: Int, trace: Trace) -> Bool {
+spec fn is_most_needed(bytes: Int, trace: Trace) -> Bool {
   (every time in 0..=trace.events.size {
-    bytes_during(trace, :in_use, trace.blocks, time) <= bytes
+    bytes_during(trace, :needed, trace.blocks, time) <= bytes
   })
     and any time in 0..=trace.events.size {
-      bytes_during(trace, :in_use, trace.blocks, time) == bytes
+      bytes_during(trace, :needed, trace.blocks, time) == bytes
     }
 }
 
-// A block is always held while it's in use, and only then once every change is made.
-proof fn most_in_use_is_lowest(bytes: Int, trace: Trace, changes: [Change]) {
-  require is_most_in_use(bytes, trace)
+// A block is always held while it's needed, and only then once every change is made.
+proof fn most_needed_is_lowest(bytes: Int, trace: Trace, changes: [Change]) {
+  require is_most_needed(bytes, trace)
   claim bytes <= peak_with(trace, changes)
   claim if has_every_change(trace, changes) { bytes == peak_with(trace, changes) }
 
   prove every time in 0..=trace.events.size {
-    bytes_during(trace, :in_use, trace.blocks, time)
+    bytes_during(trace, :needed, trace.blocks, time)
       <= bytes_held(trace, changes, time)
       <= peak_with(trace, changes)
   } by {
+    curve_is_within_peak(trace, changes, time)
     sum_le(
       trace.blocks,
-      block => size_during(trace, :in_use, block, time),
+      block => size_during(trace, :needed, block, time),
       block => size_held(trace, changes, block, time),
     )
   }
 
   if not has_every_change(trace, changes) { return }
 
-  // With every change made, only the blocks that are in use are held.
+  // With every change made, only the blocks that are needed are held.
   prove every time in 0..=trace.events.size {
-    bytes_during(trace, :in_use, trace.blocks, time) == bytes_held(trace, changes, time)
+    bytes_during(trace, :needed, trace.blocks, time) == bytes_held(trace, changes, time)
   }
 }
 
 proof fn nothing_gains_at_the_lowest(bytes: Int, trace: Trace, made: [Change]) {
-  require is_most_in_use(bytes, trace) and peak_with(trace, made) <= bytes
+  require is_most_needed(bytes, trace) and peak_with(trace, made) <= bytes
   claim no_change_gains(trace, made)
 
   prove every other: Change { bytes <= peak_with(trace, made + [other]) } by {
-    most_in_use_is_lowest(bytes, trace, made + [other])
+    most_needed_is_lowest(bytes, trace, made + [other])
   }
 }
