@@ -13,7 +13,7 @@ pub data Outcome { recorded: Replay, rewritten: Replay, rewritten_events: List<E
 pub proof fn every_peak_is_as_predicted(trace: Trace, max_changes: Size, count: Size) {
   claim if choose(trace, max_changes) returns plan and count <= plan.steps.size {
     if rewrite.apply(trace, changes_in(plan.steps[..count])) returns events {
-      peak_of(trace.blocks, events)
+      peak_of(trace, events)
         == if count == 0 { plan.start.bytes } else { plan.steps[count - 1].peak.bytes }
     }
   }
@@ -23,14 +23,14 @@ pub proof fn every_peak_is_as_predicted(trace: Trace, max_changes: Size, count: 
 pub fn replay_plan(trace: Trace, plan: Plan) -> Outcome {
   claim makes_sense(result.rewritten_events)
   claim rewrite.uses_in(result.rewritten_events) == rewrite.uses_in(trace.events)
-  claim result.recorded.peak == peak_of(trace.blocks, trace.events)
-  claim result.rewritten.peak == peak_of(trace.blocks, result.rewritten_events)
+  claim result.recorded.peak == peak_of(trace, trace.events)
+  claim result.rewritten.peak == peak_of(trace, result.rewritten_events)
   claim result.rewritten.peak == peak_with(trace, changes_in(plan.steps))
 
   rewritten_events = rewrite.apply(trace, plan.steps.map(step => step.change))
   (recorded, rewritten) = parallel.both_complete(
-    () => replay.run(trace.blocks, trace.events),
-    () => replay.run(trace.blocks, rewritten_events),
+    () => replay.run(trace, trace.events),
+    () => replay.run(trace, rewritten_events),
   )
 
   if recorded.peak != plan.start.bytes or rewritten.peak != plan.final_peak().bytes {

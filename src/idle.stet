@@ -6,7 +6,7 @@
 // change saves doesn't depend on which others are made.
 import ./meaning { area_saved, bytes_saved, idle_length, longest_idle, must_skip, size_saved }
 import ./profile { Builder, Profile, Span, bytes_in }
-import ./trace { Block, LineId, Time, Trace }
+import ./trace { Block, BlockId, LineId, Time, Trace, is_use_of }
 
 pub type Kind =
   | allocate_later  // Allocate the line's blocks just before their first use.
@@ -70,10 +70,10 @@ pub fn stretch_after(block: Block, end: Time) -> Span? {
   Span { from: uses.last + 1, until: freed + 1 }
 }
 
-pub proof fn no_block_is_idle_at_a_use(trace: Trace, time: Time) {
-  require time < trace.events.size and trace.events[time].action is :use
+pub proof fn no_block_is_idle_at_a_use(trace: Trace, time: Time, id: BlockId) {
+  require time < trace.events.size and is_use_of(trace.events[time].action, id)
 
-  spec block = trace.blocks[trace.events[time].block]
+  spec block = trace.blocks[id]
   claim if stretch_before(block, trace.end()) is some(stretch) { stretch.until <= time }
   claim if stretch_after(block, trace.end()) is some(stretch) { time < stretch.from }
 }

@@ -3,15 +3,15 @@
 // None of this runs. It's written apart from the code that it judges, and calls none of that code,
 // so that one slip can't change both.
 import ./idle { Change, Kind }
-import ./trace { Block, Event, Trace }
+import ./trace { Block, Event, Trace, ends, starts }
 
 pub type Stage = unallocated | live | freed
 
 // Where a block stands once these events have happened.
 pub spec fn stage(events: [Event], block: Int) -> Stage {
   last = events.last() else return :unallocated
-  if last.block == block and last.action is :alloc { return :live }
-  if last.block == block and last.action is :free { return :freed }
+  if starts(last.action, block) { return :live }
+  if ends(last.action, block) { return :freed }
   stage(events[..events.size - 1], block)
 }
 
@@ -19,16 +19,18 @@ pub spec fn stage(events: [Event], block: Int) -> Stage {
 pub spec fn makes_sense(events: [Event]) -> Bool {
   last = events.last() else return true
   earlier = events[..events.size - 1]
-  makes_sense(earlier)
-    and stage(earlier, last.block) == if last.action is :alloc { :unallocated } else { :live }
+  makes_sense(earlier) and match last.action {
+    :alloc(block) => stage(earlier, block) is :unallocated
+    :use(block) | :free(block) => stage(earlier, block) is :live
+  }
 }
 
 // The same rule from another side, as a count of each block's events.
 pub proof fn nothing_happens_twice(events: [Event], block: Int) {
   require makes_sense(events)
 
-  spec alloc_count = events.count(event => event.block == block and event.action is :alloc)
-  spec free_count = events.count(event => event.block == block and event.action is :free)
+  spec alloc_count = events.count(event => starts(event.action, block))
+  spec free_count = events.count(event => ends(event.action, block))
   claim alloc_count == Int(stage(events, block) is not :unallocated)
   claim free_count == Int(stage(events, block) is :freed)
 }
@@ -48,26 +50,27 @@ pub spec fn free_change(trace: Trace, block: Block) -> Change {
   change_at(trace, freed, :free_earlier)
 }
 
-spec fn rise(blocks: [Block], event: Event) -> Int {
-  size = blocks.get(event.block)?.size else 0
+pub spec fn size_of(trace: Trace, block: Int) -> Int { trace.blocks.get(block)?.size else 0 }
+
+spec fn rise(trace: Trace, event: Event) -> Int {
   match event.action {
-    :alloc => size
-    :use => 0
-    :free => -size
+    :alloc(block) => size_of(trace, block)
+    :use(_) => 0
+    :free(block) => -size_of(trace, block)
   }
 }
 
 // The bytes that are live once these events have happened.
-pub spec fn live_bytes(blocks: [Block], events: [Event]) -> Int {
-  events.sum(event => rise(blocks, event))
+pub spec fn live_bytes(trace: Trace, events: [Event]) -> Int {
+  events.sum(event => rise(trace, event))
 }
 
 // The most bytes that are live at any point in these events.
-pub spec fn peak_of(blocks: [Block], events: [Event]) -> Int {
-  claim result >= live_bytes(blocks, events)
+pub spec fn peak_of(trace: Trace, events: [Event]) -> Int {
+  claim result >= live_bytes(trace, events)
 
   if events.is_empty() { return 0 }
-  max(peak_of(blocks, events[..events.size - 1]), live_bytes(blocks, events))
+  max(peak_of(trace, events[..events.size - 1]), live_bytes(trace, events))
 }
 
 // Whether a block would be held at a time of the recorded trace, if these changes were made. An

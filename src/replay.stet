@@ -1,7 +1,7 @@
 // Runs events on a simulated heap, to see what they really need.
 import ./heap { BestFit }
 import ./meaning { live_bytes, peak_of, stage }
-import ./trace { Block, Event }
+import ./trace { Block, Event, Trace }
 
 const prefetch_distance = 16
 
@@ -24,13 +24,14 @@ spec fn are_apart(blocks: [Block], events: [Event], starts: [Int?]) -> Bool {
 
 // Panics if a block is used or freed while it isn't live, or allocated while it is. The parser
 // refuses such a trace, so only a faulty rewrite could do that.
-pub fn run(blocks: [Block], events: [Event]) -> Replay {
-  claim result.peak == peak_of(blocks, events)
+pub fn run(trace: Trace, events: [Event]) -> Replay {
+  claim result.peak == peak_of(trace, events)
 
+  blocks = trace.blocks
   var heap = BestFit(), starts = List<Int?>.filled(blocks.size, none)
   var live = 0, peak = 0, uses = 0
   for at, event in events {
-    invariant live == live_bytes(blocks, events[..at]) and peak == peak_of(blocks, events[..at])
+    invariant live == live_bytes(trace, events[..at]) and peak == peak_of(trace, events[..at])
     invariant every id, start in starts {
       if start is some(address) { heap.block_at(address) == blocks[id].size }
     }
@@ -42,27 +43,30 @@ pub fn run(blocks: [Block], events: [Event]) -> Replay {
     // This is a rule of its own, which no claim needs: no two live blocks ever share bytes.
     invariant are_apart(blocks, events[..at], starts)
 
-    if events.get(at + prefetch_distance) is some(later) {
-      starts.prefetch(later.block)
-      if later.action is :free { blocks.prefetch(later.block) }
+    match events.get(at + prefetch_distance)?.action {
+      some(:alloc(id)) | some(:use(id)) => starts.prefetch(id)
+      some(:free(id)) => {
+        starts.prefetch(id)
+        blocks.prefetch(id)
+      }
+      none => {}
     }
 
-    edit start = starts[event.block]
     match event.action {
-      :alloc => {
-        if start is not none { panic("a live block is allocated again") }
-        size = blocks[event.block].size
-        start = heap.allocate(size)
+      :alloc(id) => {
+        if starts[id] is not none { panic("a live block is allocated again") }
+        size = blocks[id].size
+        starts[id] = heap.allocate(size)
         live += size
         peak = max(peak, live)
       }
-      :use => {
-        if start is none { panic("a block is used outside its life") }
+      :use(id) => {
+        if starts[id] is none { panic("a block is used outside its life") }
         uses += 1
       }
-      :free => {
-        size = blocks[event.block].size
-        heap.free(start.take() else panic("a block is freed outside its life"), size)
+      :free(id) => {
+        size = blocks[id].size
+        heap.free(starts[id].take() else panic("a block is freed outside its life"), size)
         live -= size
       }
     }

@@ -5,14 +5,14 @@ import ./samples { parse }
 
 test "a hole that's too small makes the heap larger than the live bytes" {
   trace = parse("alloc 1 30 a\nalloc 2 10 a\nuse 1 u\nfree 1 f\nalloc 3 40 a")
-  expect run(trace.blocks, trace.events) == Replay { peak: 50, heap_size: 96, uses: 1 }
+  expect run(trace, trace.events) == Replay { peak: 50, heap_size: 96, uses: 1 }
 }
 
 test "a replay agrees with the model" (seed: u32) {
   scale = each(1, 13, (1 << 47) + 1)
   rows = model.random_rows(seed, 200).map(row => model.Row { ..row, size: row.size * scale })
   trace = parse(model.text_of(rows))
-  expect run(trace.blocks, trace.events) == Replay {
+  expect run(trace, trace.events) == Replay {
     peak: model.peak_of(rows),
     heap_size: model.heap_size_of(rows),
     uses: rows.count(row => row.action == "use"),
@@ -24,5 +24,5 @@ test "events in an impossible order stop the replay" {
   order: List<Int> = each([1, 0, 2], [0, 2, 1], [0, 0, 1], [0, 2, 2])
   events = order.map(at => trace.events[at])
   sim.allow_panics(1)
-  expect tasks.isolated(() => run(trace.blocks, events)) fails tasks.StopReport { .. }
+  expect tasks.isolated(() => run(trace, events)) fails tasks.StopReport { .. }
 }

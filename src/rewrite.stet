@@ -9,9 +9,9 @@ import ./meaning {
   Stage, alloc_change, free_change, makes_sense, stage, bytes_held, size_held, live_bytes,
   most_held_before, peak_of, peak_with,
 }
-import ./trace { Block, Event, Time, Trace }
+import ./trace { Block, BlockId, Event, Time, Trace }
 
-pub spec fn uses_in(events: [Event]) -> [Event] { events.filter(event => event.action is :use) }
+pub spec fn uses_in(events: [Event]) -> [Event] { events.filter(event => event.action is :use(_)) }
 
 // Whether a block's allocation and its free leave their places. A free that's added counts too.
 data Moves { alloc: Bool, free: Bool }
@@ -59,7 +59,7 @@ pub fn apply(trace: Trace, changes: [Change]) -> List<Event> {
   claim uses_in(result) == uses_in(trace.events)
   claim makes_sense(result)
 
-  claim peak_of(trace.blocks, result) == peak_with(trace, changes)
+  claim peak_of(trace, result) == peak_with(trace, changes)
   claim if changes.is_empty() { result == trace.events }
 
   // No block is leaked that wasn't before, and only a block that's never used can be dropped.
@@ -78,28 +78,29 @@ pub fn apply(trace: Trace, changes: [Change]) -> List<Event> {
       stage(events, id) == stage_before(each_block, moves[id], time)
     }
 
-    invariant live_bytes(trace.blocks, events) == bytes_before(trace, changes, time)
-    invariant peak_of(trace.blocks, events) == most_held_before(trace, changes, time)
+    invariant live_bytes(trace, events) == bytes_before(trace, changes, time)
+    invariant peak_of(trace, events) == most_held_before(trace, changes, time)
 
     proof only_one_block_changes(trace, changes, time)
-    moved = moves[event.block]
-    block = trace.blocks[event.block]
     match event.action {
-      :alloc => if not moved.alloc { events.push(event) }
-      :free => if not moved.free { events.push(event) }
-      :use => {
-        if moved.alloc and block.uses?.first == Time(time) {
-          events.push(Event { ..event, action: :alloc, line: trace.line_at(block.allocated) })
-        }
-
-        events.push(event)
-        if moved.free and block.uses?.last == Time(time) {
-          line = trace.line_at(block.freed else Time(time))
-          events.push(Event { ..event, action: :free, line })
-        }
-      }
+      :alloc(id) => if not moves[id].alloc { events.push(event) }
+      :free(id) => if not moves[id].free { events.push(event) }
+      :use(id) => add_use(edit events, trace, moves, Time(time), id)
     }
   }
 
   events
+}
+
+// Adds the recorded use at a time, along with the allocation and the free that move to it.
+fn add_use(edit events: List<Event>, trace: Trace, moves: [Moves], time: Time, id: BlockId) {
+  block = trace.blocks[id]
+  if moves[id].alloc and block.uses?.first == time {
+    events.push(Event { action: :alloc(id), line: trace.line_at(block.allocated) })
+  }
+
+  events.push(trace.events[time])
+  if moves[id].free and block.uses?.last == time {
+    events.push(Event { action: :free(id), line: trace.line_at(block.freed else time) })
+  }
 }

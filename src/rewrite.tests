@@ -40,8 +40,8 @@ test "any set of changes gives the model's trace, which still makes sense" (seed
   expect text == model.text_of(rows)
 
   // The parser would refuse a use of a block that isn't live.
-  uses = parse(text).events.count(event => event.action is :use)
-  expect uses == trace.events.count(event => event.action is :use)
+  uses = parse(text).events.count(event => event.action is :use(_))
+  expect uses == trace.events.count(event => event.action is :use(_))
 }
 
 // It's too long for the model's search, and makes a deeper tree.
@@ -53,8 +53,8 @@ test "each step's peak, and its place, are those of its rewritten trace" (seed: 
     changes.push(step.change)
     var live = 0, peak = 0
     for event in apply(trace, changes) {
-      if event.action is :alloc { live += trace.blocks[event.block].size }
-      if event.action is :free { live -= trace.blocks[event.block].size }
+      if event.action is :alloc(id) { live += trace.blocks[id].size }
+      if event.action is :free(id) { live -= trace.blocks[id].size }
       peak = max(peak, live)
     }
 

@@ -14,9 +14,9 @@ const max_total_bytes = 1 << 62
 
 pub type ByteCount = Int where 0 <= it <= max_total_bytes
 
-pub type Action = alloc | use | free
+pub type Action = alloc(BlockId) | use(BlockId) | free(BlockId)
 
-pub data Event { action: Action, block: BlockId, line: LineId }
+pub data Event { action: Action, line: LineId }
 
 pub data Uses { first: Time, last: Time }
 
@@ -39,30 +39,39 @@ pub type Trace {
   claim @events.size <= max_events
 
   // Each block's times agree with the events, so its `uses` take in every recorded use.
-  claim every time, event in @events {
-    event.block < @blocks.size and allows(@blocks[event.block], event.action, time)
-  }
+  claim every time, event in @events { is_allowed(@blocks, event.action, time) }
   claim every id, block in @blocks {
-    has_event(@events, block.allocated, :alloc, id)
+    block.allocated < @events.size
+      and starts(@events[block.allocated].action, id)
       and if block.uses is some(uses) {
-        has_event(@events, uses.first, :use, id) and has_event(@events, uses.last, :use, id)
+        block.allocated < uses.first <= uses.last < @events.size
+          and is_use_of(@events[uses.first].action, id)
+          and is_use_of(@events[uses.last].action, id)
       }
-      and if block.freed is some(freed) { has_event(@events, freed, :free, id) }
+      and if block.freed is some(freed) {
+        block.allocated < freed < @events.size
+          and ends(@events[freed].action, id)
+          and if block.uses is some(uses) { uses.last < freed }
+      }
   }
 
-spec fn allows(block: Block, action: Action, time: Int) -> Bool {
+spec fn is_allowed(blocks: [Block], action: Action, time: Int) -> Bool {
   match action {
-    :alloc => time == block.allocated
-    :use => block.uses is some(uses) and block.allocated < uses.first <= time <= uses.last
-    :free => block.freed is some(freed)
-      and block.allocated < freed == time
-      and if block.uses is some(uses) { uses.last < time }
+    :alloc(id) => id < blocks.size and blocks[id].allocated == time
+    :use(id) => is_in_use(blocks, id, time)
+    :free(id) => id < blocks.size and blocks[id].freed is some(freed) and freed == time
   }
 }
 
-spec fn has_event(events: [Event], time: Int, action: Action, block: Int) -> Bool {
-  0 <= time < events.size and events[time].action == action and events[time].block == block
+spec fn is_in_use(blocks: [Block], id: BlockId, time: Int) -> Bool {
+  id < blocks.size and blocks[id].uses is some(uses) and uses.first <= time <= uses.last
 }
+
+pub spec fn starts(action: Action, block: Int) -> Bool { action is :alloc(id) and id == block }
+
+pub spec fn is_use_of(action: Action, block: Int) -> Bool { action is :use(id) and id == block }
+
+pub spec fn ends(action: Action, block: Int) -> Bool { action is :free(id) and id == block }
 
 pub fn Trace.new() -> Trace { Trace {} }
 
@@ -83,7 +92,7 @@ pub fn Trace.add_alloc(edit self, address: u64, size: Int, line: LineId) -> Bloc
   block = BlockId(@blocks.size)
   @total_bytes += size
   @blocks.push(Block { address, size, allocated: now })
-  @events.push(Event { action: :alloc, block, line })
+  @events.push(Event { action: :alloc(block), line })
   block
 }
 
@@ -93,14 +102,14 @@ pub fn Trace.add_use(edit self, block: BlockId, line: LineId) {
   now = @next_time()
   first = @blocks[block].uses?.first else now
   @blocks[block].uses = Uses { first, last: now }
-  @events.push(Event { action: :use, block, line })
+  @events.push(Event { action: :use(block), line })
 }
 
 pub fn Trace.add_free(edit self, block: BlockId, line: LineId) {
   require block < @blocks.size and @blocks[block].freed is none
 
   @blocks[block].freed = @next_time()
-  @events.push(Event { action: :free, block, line })
+  @events.push(Event { action: :free(block), line })
 }
 
 fn Trace.next_time(self) -> Time {

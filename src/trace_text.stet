@@ -3,7 +3,7 @@
 //   alloc ADDRESS SIZE LINE
 //   use   ADDRESS LINE
 //   free  ADDRESS LINE
-import ./trace { Action, BlockId, Event, LineId, Overflow, Trace }
+import ./trace { BlockId, Event, LineId, Overflow, Trace }
 
 pub table Mistake | message: LogLine {
   unknown_action  | "expected alloc, use or free"
@@ -20,8 +20,11 @@ pub table Mistake | message: LogLine {
 
 pub data BadRow { number: Int, mistake: Mistake }
 
+// The word that a row starts with.
+type Verb = alloc | use | free
+
 // A row that's been read, but whose address hasn't been looked up yet.
-data Row { number: Int, action: Action, address: u64, size: Int, line: LineId }
+data Row { number: Int, verb: Verb, address: u64, size: Int, line: LineId }
 
 // Addresses are looked up a batch at a time. In a loop that does nothing else, the processor can
 // wait for several cache misses at once.
@@ -59,17 +62,17 @@ fn Parser.parse_row(edit self, text: [u8]) -> Row? fails Mistake {
   if text.has('\r') { fail :run_together }
   if text.is_empty() or text[0] == '#' { return none }
 
-  (action_word, after_action) = cut_word(text)
-  action = parse_action(action_word) else fail :unknown_action
-  (address_word, rest) = cut_word(after_action)
+  (verb_word, after_verb) = cut_word(text)
+  verb = parse_verb(verb_word) else fail :unknown_action
+  (address_word, rest) = cut_word(after_verb)
   address = parse_address(address_word) else fail :bad_address
-  if action is not :alloc {
-    return Row { number: @rows_read, action, address, size: 0, line: @line_named(rest) }
+  if verb is not :alloc {
+    return Row { number: @rows_read, verb, address, size: 0, line: @line_named(rest) }
   }
 
   (size_word, name) = cut_word(rest)
   size = size_word.parse_digits(10) else fail :bad_size
-  Row { number: @rows_read, action, address, size, line: @line_named(name) }
+  Row { number: @rows_read, verb, address, size, line: @line_named(name) }
 }
 
 fn Parser.add_batch(edit self) fails BadRow {
@@ -94,7 +97,7 @@ fn Parser.add_batch(edit self) fails BadRow {
 
 fn add_event(edit trace: Trace, edit live: Map<u64, BlockId>, row: Row) {
   Row { address, size, line, .. } = row
-  match row.action {
+  match row.verb {
     :alloc => {
       if live.has(address) { fail Mistake.already_live }
       live[address] = trace.add_alloc(address, size, line)
@@ -120,7 +123,7 @@ fn holds_event(name: [u8]) -> Bool {
   var rest = name
   while not rest.is_empty() {
     (word, after_word) = cut_word(rest)
-    if Action.all.any(action => word.ends_with(action.name)) {
+    if Verb.all.any(verb => word.ends_with(verb.name)) {
       (address, after_address) = cut_word(after_word)
       if parse_address(address) is not none and not after_address.is_empty() { return true }
     }
@@ -139,7 +142,7 @@ fn cut_word(text: [u8]) -> ([u8], [u8]) {
   (text[..end], text[text.skip(end, blanks)..])
 }
 
-fn parse_action(word: [u8]) -> Action? {
+fn parse_verb(word: [u8]) -> Verb? {
   if word == "use" { return :use }
   if word == "alloc" { return :alloc }
   if word == "free" { return :free }
@@ -162,12 +165,16 @@ fn parse_address(word: [u8]) -> u64? {
 
 // Passes `add` the text of each event, whose block and line have to be the trace's.
 pub fn write<E>(trace: Trace, events: [Event], add: fn([u8]) fails E) {
+  blocks = trace.blocks
   var row = ""
   for event in events {
-    block = trace.blocks[event.block]
     row.clear()
-    row.add("{event.action.name} 0x{block.address.hex(1)}")
-    if event.action is :alloc { row.add(" {block.size}") }
+    match event.action {
+      :alloc(id) => row.add("alloc 0x{blocks[id].address.hex(1)} {blocks[id].size}")
+      :use(id) => row.add("use 0x{blocks[id].address.hex(1)}")
+      :free(id) => row.add("free 0x{blocks[id].address.hex(1)}")
+    }
+
     row.add(" {trace.lines[event.line]}\n")
     add(row)
   }

@@ -22,7 +22,10 @@ spec fn bytes_before(trace: Trace, changes: [Change], time: Int) -> Int {
 proof fn only_one_block_changes(trace: Trace, changes: [Change], time: Int) {
   require 0 <= time < trace.events.size
 
-  spec id = trace.events[time].block
+  spec id = match trace.events[time].action {
+    :alloc(block) | :use(block) | :free(block) => block
+  }
+
   spec others = bytes_held(trace, changes, time) - size_held(trace, changes, trace.blocks[id], time)
   claim bytes_before(trace, changes, time)
     == others + size_before(trace, changes, trace.blocks[id], time)
