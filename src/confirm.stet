@@ -21,7 +21,7 @@ pub proof fn every_peak_is_as_predicted(trace: Trace, max_changes: Size, count: 
 
 // Panics if a replay contradicts the plan, since that could only be a bug here.
 pub fn replay_plan(trace: Trace, plan: Plan) -> Outcome {
-  claim makes_sense(result.rewritten_events)
+  claim makes_sense(trace, result.rewritten_events)
   claim rewrite.uses_in(result.rewritten_events) == rewrite.uses_in(trace.events)
   claim result.recorded.peak == peak_of(trace, trace.events)
   claim result.rewritten.peak == peak_of(trace, result.rewritten_events)

@@ -71,7 +71,7 @@ pub fn stretch_after(block: Block, end: Time) -> Span? {
 }
 
 pub proof fn no_block_is_idle_at_a_use(trace: Trace, time: Time, id: BlockId) {
-  require time < trace.events.size and is_use_of(trace.events[time].action, id)
+  require time < trace.events.size and is_use_of(trace.lists, trace.events[time].action, id)
 
   spec block = trace.blocks[id]
   claim if stretch_before(block, trace.end()) is some(stretch) { stretch.until <= time }

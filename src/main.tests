@@ -256,3 +256,61 @@ test "a step that gains nothing goes by area, and not by the bytes at the peak" 
     """
   with_tool(() => { expect run_command("-", input) == CommandResult { stdout } })
 }
+
+test "a copy keeps both its blocks live, and the saved trace has the promised peak" with scenarios {
+  input = """
+    alloc 2 200 m.c:1
+    alloc 1 300 m.c:2
+    alloc 3 150 r.c:1
+    use 3,1 r.c:2
+    free 3 r.c:3
+    use 0x2,1,2 copy.c:1
+    alloc 3 100 w.c:1
+    use 2,3 w.c:2
+    free 3 w.c:3
+    free 2 m.c:8
+    free 1 m.c:9
+    """
+  stdout = """
+    Trace: 11 events, 4 blocks
+    Peak:  650 bytes at event 3, r.c:1
+
+    1. Allocate later at m.c:1
+       Idle:  1 block, 200 bytes in all, for up to 5 events (1,000 byte-events)
+       Where: just before the first use, such as copy.c:1
+       Gain:  50 bytes
+       Peak:  600 bytes at event 7, w.c:1
+
+    2. Free earlier at m.c:9
+       Idle:  1 block, 300 bytes in all, for up to 5 events (1,500 byte-events)
+       Where: just after the last use, such as copy.c:1
+       Gain:  100 bytes
+       Peak:  500 bytes at event 6, copy.c:1
+
+    2 changes lower the peak by 150 bytes.
+    No other change would lower it.
+
+    Heap replay         recorded  rewritten
+    Peak of live bytes       650        500
+    Best-fit heap size       672        512
+    Confirmed: the peak is as predicted, and every use finds its block live.
+
+    """
+  saved_report = """
+    Trace: 11 events, 4 blocks
+    Peak:  500 bytes at event 5, m.c:1
+
+    No change is proposed.
+    No other change would lower it.
+
+    Heap replay         recorded  rewritten
+    Peak of live bytes       500        500
+    Best-fit heap size       512        512
+    Confirmed: the peak is as predicted, and every use finds its block live.
+
+    """
+  with_tool(() => {
+    expect run_command("- -o better.trace", input) == CommandResult { stdout }
+    expect run_command("better.trace") == CommandResult { stdout: saved_report }
+  })
+}

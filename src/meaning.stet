@@ -16,18 +16,20 @@ pub spec fn stage(events: [Event], block: Int) -> Stage {
 }
 
 // Whether no block is allocated twice, and each is used or freed only while it's live.
-pub spec fn makes_sense(events: [Event]) -> Bool {
+pub spec fn makes_sense(trace: Trace, events: [Event]) -> Bool {
   last = events.last() else return true
   earlier = events[..events.size - 1]
-  makes_sense(earlier) and match last.action {
+  makes_sense(trace, earlier) and match last.action {
     :alloc(block) => stage(earlier, block) is :unallocated
     :use(block) | :free(block) => stage(earlier, block) is :live
+    :use_list(list) => list < trace.lists.size
+      and every block in trace.lists[list] { stage(earlier, block) is :live }
   }
 }
 
 // The same rule from another side, as a count of each block's events.
-pub proof fn nothing_happens_twice(events: [Event], block: Int) {
-  require makes_sense(events)
+pub proof fn nothing_happens_twice(trace: Trace, events: [Event], block: Int) {
+  require makes_sense(trace, events)
 
   spec alloc_count = events.count(event => starts(event.action, block))
   spec free_count = events.count(event => ends(event.action, block))
@@ -55,7 +57,7 @@ pub spec fn size_of(trace: Trace, block: Int) -> Int { trace.blocks.get(block)?.
 spec fn rise(trace: Trace, event: Event) -> Int {
   match event.action {
     :alloc(block) => size_of(trace, block)
-    :use(_) => 0
+    :use(_) | :use_list(_) => 0
     :free(block) => -size_of(trace, block)
   }
 }

@@ -2,7 +2,28 @@
 // moving events in a list, and adding up the live bytes again.
 import random
 
-pub data Row { action: Text, block: Int, address: Int, size: Int, line: Text }
+pub data Row {
+  action: Text,
+  block: Int,
+  address: Int,
+  size: Int,
+  line: Text,
+  others: List<Named> = [],  // the further blocks of a use
+}
+
+pub data Named { block: Int, address: Int, size: Int }
+
+// The blocks of a row, in the order that it names them.
+pub fn Row.named(self) -> List<Named> {
+  [Named { block: @block, address: @address, size: @size }] + @others
+}
+
+// Where a row names a block, if it's a use of that block.
+fn Row.rank_of(self, block: Int) -> Int? {
+  if @action != "use" { return none }
+  if @block == block { return 0 }
+  1 + try @others.find_where(other => other.block == block)
+}
 
 // `kind` is "allocate_later", "free_earlier" or "add_free".
 pub data Edit { line: Text, kind: Text }
@@ -15,12 +36,19 @@ pub fn random_rows(seed: u32, count: Int) -> List<Row> {
   addresses = 1 + rng.below(8)
   lines = 1 + rng.below(6)
   sizes = [2, 4, 100][rng.below(3)]
+  has_lists = rng.below(2) == 0
   for block in 0..count {
     address = rng.below(addresses)
     line = "l{rng.below(lines)}"
-    row = match live.get(address) {
+    var row = match live.get(address) {
       some(alloc) => Row { ..alloc, action: if rng.below(3) == 0 { "free" } else { "use" }, line }
       none => Row { action: "alloc", block, address, size: rng.below(sizes), line }
+    }
+
+    if has_lists and row.action == "use" {
+      row.others = live.values().flat_map(other => other.named())
+      row.others.retain(other => other.address != address and rng.below(3) == 0)
+      rng.shuffle(edit row.others)
     }
 
     if row.action == "alloc" { live[address] = row }
@@ -57,7 +85,8 @@ pub fn text_of(rows: [Row]) -> Text {
   var text = ""
   for row in rows {
     size = if row.action == "alloc" { " {row.size}" } else { "" }
-    text.add("{row.action} 0x{row.address}{size} {row.line}\n")
+    addresses = row.named().map(named => "0x{named.address}").join(",")
+    text.add("{row.action} {addresses}{size} {row.line}\n")
   }
 
   text
@@ -78,8 +107,12 @@ fn first_of(rows: [Row], action: Str, block: Int) -> Int? {
   rows.find_where(row => row.action == action and row.block == block)
 }
 
+fn first_use(rows: [Row], block: Int) -> Int? {
+  rows.find_where(row => row.rank_of(block) is not none)
+}
+
 fn last_use(rows: [Row], block: Int) -> Int? {
-  rows.find_last_where(row => row.action == "use" and row.block == block)
+  rows.find_last_where(row => row.rank_of(block) is not none)
 }
 
 // The position in `recorded` of the first event to reach the peak of `rewritten`, which has these
@@ -94,7 +127,7 @@ pub fn place_of_peak(recorded: [Row], rewritten: [Row], changes: [Edit]) -> Int 
   allocated = recorded.find(row) else panic("only an allocation raises the peak")
   if not changes.has(Edit { line: row.line, kind: "allocate_later" }) { return allocated }
 
-  first = first_of(recorded, "use", row.block) else panic("an unused block would be dropped")
+  first = first_use(recorded, row.block) else panic("an unused block would be dropped")
   if first == allocated + 1 { allocated } else { first }
 }
 
@@ -104,27 +137,36 @@ fn rows_of(rows: [Row], change: Edit) -> List<Row> {
   rows.filter(row => row.line == change.line and row.action == action)
 }
 
-pub fn apply(take rows: List<Row>, change: Edit) -> List<Row> {
-  for row in rows_of(rows, change) {
-    at = rows.find(row) else panic("the row came from this list")
-    match (change.kind[..], first_of(rows, "use", row.block), last_use(rows, row.block)) {
-      ("allocate_later", some(first), _) => {
-        rows.insert(first, row)
-        _ = rows.remove(at)
+// A row's place in the rewritten trace: the recorded event that it's at, whether it's before that
+// (-1) or after it (1), and where that event names its block.
+fn beside(rows: [Row], at: Int, side: Int, block: Int) -> (Int, Int, Int) {
+  (at, side, rows[at].rank_of(block) else panic("that event is a use of the block"))
+}
+
+pub fn apply(rows: [Row], changes: [Edit]) -> List<Row> {
+  var places = List.filled_by(rows.size, at => (at, 0, 0)), all = copy rows, dropped = List<Int>()
+  for change in changes {
+    for row in rows_of(rows, change) {
+      at = rows.find(row) else panic("the row came from this list")
+      match (change.kind[..], first_use(rows, row.block), last_use(rows, row.block)) {
+        ("allocate_later", some(first), _) if first != at + 1 => {
+          places[at] = beside(rows, first, -1, row.block)
+        }
+        ("allocate_later", none, _) => dropped.push(row.block)
+        ("free_earlier", _, some(last)) if last != at - 1 => {
+          places[at] = beside(rows, last, 1, row.block)
+        }
+        ("add_free", _, some(last)) if first_of(rows, "free", row.block) is none => {
+          all.push(Row { ..row, action: "free", line: rows[last].line })
+          places.push(beside(rows, last, 1, row.block))
+        }
+        else => {}
       }
-      ("allocate_later", none, _) => rows.retain(other => other.block != row.block)
-      ("free_earlier", _, some(last)) => {
-        _ = rows.remove(at)
-        rows.insert(last + 1, row)
-      }
-      ("add_free", _, some(last)) if first_of(rows, "free", row.block) is none => {
-        rows.insert(last + 1, Row { ..row, action: "free", line: rows[last].line })
-      }
-      else => {}
     }
   }
 
-  rows
+  order = List.filled_by(all.size, at => at).sorted_by(at => places[at])
+  order.map(at => all[at]).filter(row => not dropped.has(row.block))
 }
 
 // How many blocks would be freed twice, or leak, if a change's heading were followed for every
@@ -148,7 +190,7 @@ fn block_area(rows: [Row], change: Edit, row: Row) -> Int {
   allocated = first_of(rows, "alloc", row.block) else panic("every block is allocated")
   freed = first_of(rows, "free", row.block)
   end = freed else rows.size
-  gap = match (change.kind[..], first_of(rows, "use", row.block), last_use(rows, row.block)) {
+  gap = match (change.kind[..], first_use(rows, row.block), last_use(rows, row.block)) {
     ("allocate_later", some(first), _) => first - allocated
     ("allocate_later", none, _) => end - allocated + 1
     ("free_earlier", _, some(last)) => end - last
@@ -169,7 +211,7 @@ fn is_idle_at(rows: [Row], change: Edit, place: Int) -> Bool {
     allocated = first_of(rows, "alloc", row.block) else panic("every block is allocated")
     end = first_of(rows, "free", row.block) else rows.size
     side = if change.kind == "allocate_later" { rows[..place + 1] } else { rows[place..] }
-    allocated <= place <= end and first_of(side, "use", row.block) is none
+    allocated <= place <= end and first_use(side, row.block) is none
   })
 }
 
@@ -178,11 +220,7 @@ pub fn main_use_of(rows: [Row], change: Edit) -> Text? {
   used = rows_of(rows, change)
     .filter(row => block_area(rows, change, row) > 0 and last_use(rows, row.block) is not none)
   block = (try used.min_by(row => (-block_area(rows, change, row), row.block))).block
-  at = if change.kind == "allocate_later" {
-    first_of(rows, "use", block)
-  } else {
-    last_use(rows, block)
-  }
+  at = if change.kind == "allocate_later" { first_use(rows, block) } else { last_use(rows, block) }
 
   rows[try at].line
 }
@@ -203,12 +241,13 @@ pub fn greedy(recorded: [Row], limit: Int) -> List<Choice> {
   var edits = all_edits(recorded).filter(change => area_of(recorded, change) > 0)
   for _ in 0..limit {
     tried = edits.map(change => {
-      rewritten = apply(rows, change)
+      changes = choices.map(choice => choice.change) + [change]
+      rewritten = apply(recorded, changes)
       Choice {
         change,
         area: area_of(recorded, change),
         peak: peak_of(rewritten),
-        place: place_of_peak(recorded, rewritten, choices.map(choice => choice.change) + [change]),
+        place: place_of_peak(recorded, rewritten, changes),
       }
     })
 
@@ -218,9 +257,9 @@ pub fn greedy(recorded: [Row], limit: Int) -> List<Choice> {
     best = gaining.min_by(choice => (choice.peak, -choice.area))
       else at_peak.min_by(choice => -choice.area)
       else break
-    rows = apply(rows, best.change)
     edits.retain(change => change != best.change)
     choices.push(best)
+    rows = apply(recorded, choices.map(choice => choice.change))
   }
 
   // Keep the fewest steps that reach the final peak.

@@ -66,8 +66,5 @@ test "the plan is the model's" (seed: u32) {
   expect plan.start.bytes == model.peak_of(rows)
   expect plan.start.time == model.place_of_peak(rows, rows, [])
   expect choices == model.greedy(rows, limit)
-
-  var tightest = copy rows
-  for change in model.all_edits(rows) { tightest = model.apply(tightest, change) }
-  expect plan.lowest == model.peak_of(tightest)
+  expect plan.lowest == model.peak_of(model.apply(rows, model.all_edits(rows)))
 }

@@ -49,7 +49,7 @@ pub fn run(trace: Trace, events: [Event]) -> Replay {
         starts.prefetch(id)
         blocks.prefetch(id)
       }
-      none => {}
+      else => {}
     }
 
     match event.action {
@@ -62,6 +62,13 @@ pub fn run(trace: Trace, events: [Event]) -> Replay {
       }
       :use(id) => {
         if starts[id] is none { panic("a block is used outside its life") }
+        uses += 1
+      }
+      :use_list(list) => {
+        if trace.lists[list].any(id => starts[id] is none) {
+          panic("a block is used outside its life")
+        }
+
         uses += 1
       }
       :free(id) => {

@@ -20,7 +20,7 @@ test "a replay agrees with the model" (seed: u32) {
 }
 
 test "events in an impossible order stop the replay" {
-  trace = parse("alloc 1 8 a\nuse 1 u\nfree 1 f")
+  trace = parse("alloc 1 8 a\nuse {each("1", "1,1")} u\nfree 1 f")
   order: List<Int> = each([1, 0, 2], [0, 2, 1], [0, 0, 1], [0, 2, 2])
   events = order.map(at => trace.events[at])
   sim.allow_panics(1)

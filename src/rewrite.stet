@@ -6,12 +6,14 @@ part proofs/rewrite
 
 import ./idle { Change }
 import ./meaning {
-  Stage, alloc_change, free_change, makes_sense, stage, bytes_held, size_held, live_bytes,
-  most_held_before, peak_of, peak_with,
+  Stage, alloc_change, free_change, makes_sense, stage, live_bytes, most_held_before, peak_of,
+  peak_with,
 }
 import ./trace { Block, BlockId, Event, Time, Trace }
 
-pub spec fn uses_in(events: [Event]) -> [Event] { events.filter(event => event.action is :use(_)) }
+pub spec fn uses_in(events: [Event]) -> [Event] {
+  events.filter(event => event.action is not :alloc(_) | :free(_))
+}
 
 // Whether a block's allocation and its free leave their places. A free that's added counts too.
 data Moves { alloc: Bool, free: Bool }
@@ -57,7 +59,7 @@ pub fn apply(trace: Trace, changes: [Change]) -> List<Event> {
   // Whichever changes are made, each recorded use still happens, and finds its block live. A block
   // is allocated at most once, and freed only while it's live.
   claim uses_in(result) == uses_in(trace.events)
-  claim makes_sense(result)
+  claim makes_sense(trace, result)
 
   claim peak_of(trace, result) == peak_with(trace, changes)
   claim if changes.is_empty() { result == trace.events }
@@ -72,7 +74,7 @@ pub fn apply(trace: Trace, changes: [Change]) -> List<Event> {
   var events = List<Event>()
   for time, event in trace.events {
     invariant uses_in(events) == uses_in(trace.events[..time])
-    invariant makes_sense(events)
+    invariant makes_sense(trace, events)
     invariant if changes.is_empty() { events == trace.events[..time] }
     invariant every id, each_block in trace.blocks {
       stage(events, id) == stage_before(each_block, moves[id], time)
@@ -81,26 +83,39 @@ pub fn apply(trace: Trace, changes: [Change]) -> List<Event> {
     invariant live_bytes(trace, events) == bytes_before(trace, changes, time)
     invariant peak_of(trace, events) == most_held_before(trace, changes, time)
 
-    proof only_one_block_changes(trace, changes, time)
     match event.action {
       :alloc(id) => if not moves[id].alloc { events.push(event) }
       :free(id) => if not moves[id].free { events.push(event) }
-      :use(id) => add_use(edit events, trace, moves, Time(time), id)
+      :use(id) => add_use(edit events, trace, moves, Time(time), [id])
+      :use_list(list) => add_use(edit events, trace, moves, Time(time), trace.lists[list])
     }
   }
 
   events
 }
 
-// Adds the recorded use at a time, along with the allocation and the free that move to it.
-fn add_use(edit events: List<Event>, trace: Trace, moves: [Moves], time: Time, id: BlockId) {
-  block = trace.blocks[id]
-  if moves[id].alloc and block.uses?.first == time {
-    events.push(Event { action: :alloc(id), line: trace.line_at(block.allocated) })
+// Adds the recorded event that uses these blocks, between the allocations and the frees that move
+// to it.
+inline fn add_use(
+  edit events: List<Event>,
+  trace: Trace,
+  moves: [Moves],
+  time: Time,
+  used: [BlockId],
+) {
+  for id in used {
+    if moves[id].alloc and trace.blocks[id].uses?.first == time {
+      events.push(Event { action: :alloc(id), line: trace.line_at(trace.blocks[id].allocated) })
+    }
   }
 
   events.push(trace.events[time])
-  if moves[id].free and block.uses?.last == time {
-    events.push(Event { action: :free(id), line: trace.line_at(block.freed else time) })
+  for id in used {
+    if moves[id].free and trace.blocks[id].uses?.last == time {
+      events.push(Event {
+        action: :free(id),
+        line: trace.line_at(trace.blocks[id].freed else time),
+      })
+    }
   }
 }

@@ -28,27 +28,54 @@ test "every kind of change, worked by hand" {
     """
 }
 
+test "events that move go in the order of their use's row, and those next to it stay put" {
+  trace = parse("""
+    alloc 0x1 10 a
+    alloc 0x2 10 a
+    alloc 0x3 10 leak
+    alloc 0x4 10 a
+    use 4,2,3,2,1 copy
+    free 0x4 f
+    free 0x1 f
+    free 0x2 f
+    """)
+  expect text_of(trace, apply(trace, idle.all_changes(trace))) == """
+    alloc 0x4 10 a
+    alloc 0x2 10 a
+    alloc 0x3 10 leak
+    alloc 0x1 10 a
+    use 0x4,0x2,0x3,0x1 copy
+    free 0x2 f
+    free 0x3 copy
+    free 0x1 f
+    free 0x4 f
+
+    """
+}
+
+fn uses_of(rows: Str) -> List<Text> {
+  rows.lines().filter(row => row.starts_with("use")).map(row => "{row}")
+}
+
 test "any set of changes gives the model's trace, which still makes sense" (seed: u32) {
-  var rows = model.random_rows(seed, Int(seed % 61)), rng = random.new(seed)
+  rows = model.random_rows(seed, Int(seed % 61))
+  var rng = random.new(seed)
   trace = parse(model.text_of(rows))
   changes = idle.all_changes(trace).filter(_ => rng.below(2) == 0)
-  for change in changes {
-    rows = model.apply(rows, Edit { line: trace.lines[change.line], kind: change.kind.name })
-  }
-
+  edits = changes.map(change => Edit { line: trace.lines[change.line], kind: change.kind.name })
   text = text_of(trace, apply(trace, changes))
-  expect text == model.text_of(rows)
+  expect text == model.text_of(model.apply(rows, edits))
 
   // The parser would refuse a use of a block that isn't live.
-  uses = parse(text).events.count(event => event.action is :use(_))
-  expect uses == trace.events.count(event => event.action is :use(_))
+  saved = parse(text)
+  expect uses_of(text_of(saved, saved.events)) == uses_of(model.text_of(rows))
 }
 
 // It's too long for the model's search, and makes a deeper tree.
 test "each step's peak, and its place, are those of its rewritten trace" (seed: u32) {
   recorded = model.random_rows(seed, 600)
   trace = parse(model.text_of(recorded))
-  var changes = List<Change>(), edits = List<Edit>(), rows = copy recorded
+  var changes = List<Change>(), edits = List<Edit>()
   for step in plan.choose(trace, 20).steps {
     changes.push(step.change)
     var live = 0, peak = 0
@@ -62,7 +89,7 @@ test "each step's peak, and its place, are those of its rewritten trace" (seed: 
 
     made = Edit { line: trace.lines[step.change.line], kind: step.change.kind.name }
     edits.push(made)
-    rows = model.apply(rows, made)
+    rows = model.apply(recorded, edits)
     expect text_of(trace, apply(trace, changes)) == model.text_of(rows)
     expect step.peak.time == model.place_of_peak(recorded, rows, edits)
   }

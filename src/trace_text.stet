@@ -1,7 +1,7 @@
 // A trace as text, with one event on each row. ("Line" always means a line of the traced program.)
 //
 //   alloc ADDRESS SIZE LINE
-//   use   ADDRESS LINE
+//   use   ADDRESS,ADDRESS,... LINE
 //   free  ADDRESS LINE
 import ./trace { BlockId, Event, LineId, Overflow, Trace }
 
@@ -23,8 +23,11 @@ pub data BadRow { number: Int, mistake: Mistake }
 // The word that a row starts with.
 type Verb = alloc | use | free
 
-// A row that's been read, but whose address hasn't been looked up yet.
-data Row { number: Int, verb: Verb, address: u64, size: Int, line: LineId }
+// What a row says, with addresses in place of blocks.
+type Request = alloc(address: u64, size: Int) | use(u64) | use_list(List<u64>) | free(u64)
+
+// A row that's been read, but whose addresses haven't been looked up yet.
+data Row { number: Int, request: Request, line: LineId }
 
 // Addresses are looked up a batch at a time. In a loop that does nothing else, the processor can
 // wait for several cache misses at once.
@@ -62,22 +65,34 @@ fn Parser.parse_row(edit self, text: [u8]) -> Row? fails Mistake {
   if text.has('\r') { fail :run_together }
   if text.is_empty() or text[0] == '#' { return none }
 
+  (request, name) = parse_request(text)
+  Row { number: @rows_read, request, line: @line_named(name) }
+}
+
+// Also returns the rest of the row, which names its line.
+fn parse_request(text: [u8]) -> (Request, [u8]) fails Mistake {
   (verb_word, after_verb) = cut_word(text)
   verb = parse_verb(verb_word) else fail :unknown_action
   (address_word, rest) = cut_word(after_verb)
-  address = parse_address(address_word) else fail :bad_address
-  if verb is not :alloc {
-    return Row { number: @rows_read, verb, address, size: 0, line: @line_named(rest) }
+  address = parse_address(address_word) else {
+    if verb is not :use { fail :bad_address }
+    return (:use_list(parse_addresses(address_word) else fail :bad_address), rest)
   }
 
-  (size_word, name) = cut_word(rest)
-  size = size_word.parse_digits(10) else fail :bad_size
-  Row { number: @rows_read, verb, address, size, line: @line_named(name) }
+  match verb {
+    :use => (:use(address), rest)
+    :free => (:free(address), rest)
+    :alloc => {
+      (size_word, name) = cut_word(rest)
+      (:alloc(address, size_word.parse_digits(10) else fail :bad_size), name)
+    }
+  }
 }
 
 fn Parser.add_batch(edit self) fails BadRow {
   for row in @batch {
-    if @live.get(row.address) is some(block) { @trace.blocks.prefetch(block) }
+    (:alloc(address, _) | :use(address) | :free(address)) = row.request else continue
+    if @live.get(address) is some(block) { @trace.blocks.prefetch(block) }
   }
 
   for row in @batch {
@@ -96,14 +111,17 @@ fn Parser.add_batch(edit self) fails BadRow {
 }
 
 fn add_event(edit trace: Trace, edit live: Map<u64, BlockId>, row: Row) {
-  Row { address, size, line, .. } = row
-  match row.verb {
-    :alloc => {
+  line = row.line
+  match row.request {
+    :alloc(address, size) => {
       if live.has(address) { fail Mistake.already_live }
       live[address] = trace.add_alloc(address, size, line)
     }
-    :use => trace.add_use(live.get(address) else fail Mistake.not_live, line)
-    :free => trace.add_free(live.swap_remove(address) else fail Mistake.not_live, line)
+    :use(address) => trace.add_use(live.get(address) else fail Mistake.not_live, line)
+    :use_list(addresses) => {
+      trace.add_uses(addresses.map(address => live.get(address) else fail Mistake.not_live), line)
+    }
+    :free(address) => trace.add_free(live.swap_remove(address) else fail Mistake.not_live, line)
   }
 }
 
@@ -117,15 +135,15 @@ fn Parser.line_named(edit self, name: [u8]) -> LineId {
   line
 }
 
-// Whether a line's name holds the start of another row: an action, an address and something more.
+// Whether a line's name holds the start of another row: an action, addresses and something more.
 // The action may end a longer word, since nothing parts it from the name that it was joined to.
 fn holds_event(name: [u8]) -> Bool {
   var rest = name
   while not rest.is_empty() {
     (word, after_word) = cut_word(rest)
     if Verb.all.any(verb => word.ends_with(verb.name)) {
-      (address, after_address) = cut_word(after_word)
-      if parse_address(address) is not none and not after_address.is_empty() { return true }
+      (addresses, after_addresses) = cut_word(after_word)
+      if parse_addresses(addresses) is not none and not after_addresses.is_empty() { return true }
     }
 
     rest = after_word
@@ -149,6 +167,13 @@ fn parse_verb(word: [u8]) -> Verb? {
   none
 }
 
+// Reads one address, or several with commas between them.
+fn parse_addresses(word: [u8]) -> List<u64>? {
+  var addresses = List<u64>()
+  for part in word.split(',') { addresses.push(try parse_address(part)) }
+  addresses
+}
+
 fn parse_address(word: [u8]) -> u64? {
   digits = word.strip_prefix("0x") else return word.to_u64()
   if digits.is_empty() { return none }
@@ -163,7 +188,7 @@ fn parse_address(word: [u8]) -> u64? {
   address
 }
 
-// Passes `add` the text of each event, whose block and line have to be the trace's.
+// Passes `add` the text of each event, whose blocks and line have to be the trace's.
 pub fn write<E>(trace: Trace, events: [Event], add: fn([u8]) fails E) {
   blocks = trace.blocks
   var row = ""
@@ -172,6 +197,10 @@ pub fn write<E>(trace: Trace, events: [Event], add: fn([u8]) fails E) {
     match event.action {
       :alloc(id) => row.add("alloc 0x{blocks[id].address.hex(1)} {blocks[id].size}")
       :use(id) => row.add("use 0x{blocks[id].address.hex(1)}")
+      :use_list(list) => for at, id in trace.lists[list] {
+        row.add(if at == 0 { "use " } else { "," })
+        row.add("0x{blocks[id].address.hex(1)}")
+      }
       :free(id) => row.add("free 0x{blocks[id].address.hex(1)}")
     }
 

@@ -28,6 +28,20 @@ test "a block's life is read from its events" {
   ]
 }
 
+test "a list of addresses is one event, and a use of each block" {
+  trace = parse("alloc 1 8 a\nalloc 2 8 a\nuse 2,0x1,0x2 u\nuse 2,2 u")
+  expect trace.blocks.map(block => block.uses)
+    == [Uses { first: 2, last: 2 }, Uses { first: 2, last: 3 }]
+  expect samples.text_of(trace, trace.events[2..]) == "use 0x2,0x1 u\nuse 0x2 u\n"
+}
+
+test "a list is made of live addresses and single commas, and only a use has one" {
+  expect mistake_in(
+    "alloc 1 8 a\n{each("use 1,", "use ,1", "use 1,,1", "use 1, 1", "use 1,x", "free 1,1", "alloc 2,3 8")} u"
+  ) == :bad_address
+  expect mistake_in("alloc 1 8 a\nuse {each("1,2", "2,1")} u") == :not_live
+}
+
 test parse_address {
   "0"                    => 0
   "0xfF"                 => 255
@@ -93,7 +107,10 @@ fn plain_bad_row(rows: [model.Row]) -> BadRow? {
       continue
     }
 
-    if not live.has(row.address) { return BadRow { number, mistake: :not_live } }
+    if row.named().any(named => not live.has(named.address)) {
+      return BadRow { number, mistake: :not_live }
+    }
+
     if row.action == "free" { live.retain(address => address != row.address) }
   }
 
@@ -132,6 +149,11 @@ test "a name is refused only if it has an action, blanks, a valid address and an
   expect mistake_in("alloc 1 8 use 18446744073709551616 b") is none
 }
 
+test "in a name, a list of addresses counts as an address does" {
+  expect mistake_in("alloc 1 8 {each("use", "free", "malloc")} 2,0x3,2 b") == :run_together
+  expect mistake_in("alloc 1 8 use {each("2,3", "2, b", ",2 b", "2,,3 b", "2,x b")}") is none
+}
+
 test "a carriage return is refused anywhere inside a row, and allowed at its ends" {
   row = each("alloc 10 80 a.c", "# a note")
   for at in 0..=row.size {
@@ -151,10 +173,15 @@ test "an event that's joined to the end of a comment is part of the comment" {
 
 fn pick(edit rng: random.Rng, choices: [Text]) -> Text { choices[rng.below(choices.size)] }
 
+fn spelled_address(number: Int, edit rng: random.Rng) -> Text {
+  address = if number % 2 == 0 { u64(number) } else { u64.max_value() - u64(number) }
+  pick(edit rng, ["{address}", "0x{address.hex(1)}"])
+}
+
 // Writes an event in any of the ways that a trace may, with a name that can look like part of one.
 fn spelled(row: model.Row, edit rng: random.Rng) -> Text {
-  address = if row.address % 2 == 0 { u64(row.address) } else { u64.max_value() - u64(row.address) }
-  var fields: List<Text> = [row.action, pick(edit rng, ["{address}", "0x{address.hex(1)}"])]
+  addresses = row.named().map(named => spelled_address(named.address, edit rng))
+  var fields: List<Text> = [row.action, addresses.join(",")]
   if row.action == "alloc" { fields.push("{row.size}") }
 
   margins: List<Text> = ["", "", "", " ", "\t", "\r", "\u{c}"]

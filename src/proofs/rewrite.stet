@@ -17,34 +17,3 @@ spec fn size_before(trace: Trace, changes: [Change], block: Block, time: Int) ->
 spec fn bytes_before(trace: Trace, changes: [Change], time: Int) -> Int {
   trace.blocks.sum(block => size_before(trace, changes, block, time))
 }
-
-// Just before an event, at it and just after it, only its own block's share can differ.
-proof fn only_one_block_changes(trace: Trace, changes: [Change], time: Int) {
-  require 0 <= time < trace.events.size
-
-  spec id = match trace.events[time].action {
-    :alloc(block) | :use(block) | :free(block) => block
-  }
-
-  spec others = bytes_held(trace, changes, time) - size_held(trace, changes, trace.blocks[id], time)
-  claim bytes_before(trace, changes, time)
-    == others + size_before(trace, changes, trace.blocks[id], time)
-  claim bytes_before(trace, changes, time + 1)
-    == others + size_before(trace, changes, trace.blocks[id], time + 1)
-
-  // Just before the event, only its own block can differ from what's held during it.
-  sum_differs_at(
-    trace.blocks,
-    id,
-    block => size_before(trace, changes, block, time),
-    block => size_held(trace, changes, block, time),
-  )
-
-  // The same goes for the point just after the event.
-  sum_differs_at(
-    trace.blocks,
-    id,
-    block => size_before(trace, changes, block, time + 1),
-    block => size_held(trace, changes, block, time),
-  )
-}
