@@ -58,7 +58,7 @@ pub fn held(block: Block, end: Time) -> Span {
 // Returns none if the allocation is already as late as it can be.
 pub fn stretch_before(block: Block, end: Time) -> Span? {
   uses = block.uses else return held(block, end)
-  if uses.first == block.allocated + 1 { return none }
+  if uses.first <= block.allocated + 1 { return none }
   Span { from: block.allocated, until: uses.first }
 }
 
@@ -66,12 +66,13 @@ pub fn stretch_before(block: Block, end: Time) -> Span? {
 pub fn stretch_after(block: Block, end: Time) -> Span? {
   uses = try block.uses
   freed = block.freed else end
-  if freed == uses.last + 1 { return none }
+  if freed <= uses.last + 1 { return none }
   Span { from: uses.last + 1, until: freed + 1 }
 }
 
 pub proof fn no_block_is_idle_at_a_use(trace: Trace, time: Time, id: BlockId) {
-  require time < trace.events.size and is_use_of(trace.lists, trace.events[time].action, id)
+  require time < trace.events.size
+    and is_use_of(trace.lists, trace.reallocs, trace.events[time].action, id)
 
   spec block = trace.blocks[id]
   claim if stretch_before(block, trace.end()) is some(stretch) { stretch.until <= time }

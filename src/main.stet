@@ -10,7 +10,8 @@ import ./trace { Event, Trace }
 import ./trace_text { BadRow, Parser }
 
 // Finds the few lines to change that lower a traced program's memory peak most. Each row of the
-// trace is `alloc ADDRESS SIZE LINE`, `use ADDRESS LINE` or `free ADDRESS LINE`.
+// trace is `alloc ADDRESS SIZE LINE`, `use ADDRESS,... LINE`, `realloc OLD NEW SIZE LINE` or
+// `free ADDRESS LINE`.
 data Options {
   trace: cli.FileOrDash,  // the trace, or - for standard input
   changes: Size = 5,      // propose at most N changes

@@ -314,3 +314,75 @@ test "a copy keeps both its blocks live, and the saved trace has the promised pe
     expect run_command("better.trace") == CommandResult { stdout: saved_report }
   })
 }
+
+test "both sizes count at a realloc that changes the address" with scenarios {
+  input = """
+    alloc 1 100 a.c:1
+    alloc 3 450 a.c:2
+    use 3 a.c:3
+    free 3 a.c:4
+    realloc 1 2 400 grow.c:1
+    alloc 1 120 b.c:1
+    use 1 b.c:2
+    free 1 b.c:3
+    """
+  stdout = """
+    Trace: 8 events, 4 blocks
+    Peak:  550 bytes at event 2, a.c:2
+
+    1. Allocate later at a.c:1
+       Idle:  1 block, 100 bytes in all, for up to 4 events (400 byte-events)
+       Where: just before the first use, such as grow.c:1
+       Gain:  30 bytes
+       Peak:  520 bytes at event 6, b.c:1
+
+    2. Add a free for the blocks from grow.c:1
+       Idle:  1 block, 400 bytes in all, for up to 4 events (1,600 byte-events)
+       Where: just after the last use, such as grow.c:1
+       Gain:  20 bytes
+       Peak:  500 bytes at event 5, grow.c:1
+
+    2 changes lower the peak by 50 bytes.
+    No other change would lower it.
+
+    Heap replay         recorded  rewritten
+    Peak of live bytes       550        500
+    Best-fit heap size       640        512
+    Confirmed: the peak is as predicted, and every use finds its block live.
+
+    """
+  with_tool(() => { expect run_command("-", input) == CommandResult { stdout } })
+}
+
+test "only the larger size counts at a realloc that keeps the address" with scenarios {
+  input = """
+    alloc 1 400 a.c:1
+    alloc 2 200 a.c:2
+    use 2 a.c:3
+    free 2 a.c:4
+    realloc 1 1 100 trim.c:1
+    realloc 1 1 350 grow.c:1
+    use 1 a.c:5
+    free 1 a.c:6
+    """
+  stdout = """
+    Trace: 8 events, 4 blocks
+    Peak:  600 bytes at event 2, a.c:2
+
+    1. Allocate later at a.c:1
+       Idle:  1 block, 400 bytes in all, for up to 4 events (1,600 byte-events)
+       Where: just before the first use, such as trim.c:1
+       Gain:  200 bytes
+       Peak:  400 bytes at event 5, trim.c:1
+
+    1 change lowers the peak by 200 bytes.
+    No other change would lower it.
+
+    Heap replay         recorded  rewritten
+    Peak of live bytes       600        400
+    Best-fit heap size       608        400
+    Confirmed: the peak is as predicted, and every use finds its block live.
+
+    """
+  with_tool(() => { expect run_command("-", input) == CommandResult { stdout } })
+}

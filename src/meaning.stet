@@ -3,16 +3,16 @@
 // None of this runs. It's written apart from the code that it judges, and calls none of that code,
 // so that one slip can't change both.
 import ./idle { Change, Kind }
-import ./trace { Block, Event, Trace, ends, starts }
+import ./trace { Block, Event, Realloc, Trace, ends, starts }
 
 pub type Stage = unallocated | live | freed
 
 // Where a block stands once these events have happened.
-pub spec fn stage(events: [Event], block: Int) -> Stage {
+pub spec fn stage(trace: Trace, events: [Event], block: Int) -> Stage {
   last = events.last() else return :unallocated
-  if starts(last.action, block) { return :live }
-  if ends(last.action, block) { return :freed }
-  stage(events[..events.size - 1], block)
+  if starts(trace.reallocs, last.action, block) { return :live }
+  if ends(trace.reallocs, last.action, block) { return :freed }
+  stage(trace, events[..events.size - 1], block)
 }
 
 // Whether no block is allocated twice, and each is used or freed only while it's live.
@@ -20,10 +20,13 @@ pub spec fn makes_sense(trace: Trace, events: [Event]) -> Bool {
   last = events.last() else return true
   earlier = events[..events.size - 1]
   makes_sense(trace, earlier) and match last.action {
-    :alloc(block) => stage(earlier, block) is :unallocated
-    :use(block) | :free(block) => stage(earlier, block) is :live
+    :alloc(block) => stage(trace, earlier, block) is :unallocated
+    :use(block) | :free(block) => stage(trace, earlier, block) is :live
     :use_list(list) => list < trace.lists.size
-      and every block in trace.lists[list] { stage(earlier, block) is :live }
+      and every block in trace.lists[list] { stage(trace, earlier, block) is :live }
+    :realloc(at) => trace.reallocs.get(at) is some(Realloc { ended, started })
+      and stage(trace, earlier, ended) is :live
+      and stage(trace, earlier, started) is :unallocated
   }
 }
 
@@ -31,10 +34,10 @@ pub spec fn makes_sense(trace: Trace, events: [Event]) -> Bool {
 pub proof fn nothing_happens_twice(trace: Trace, events: [Event], block: Int) {
   require makes_sense(trace, events)
 
-  spec alloc_count = events.count(event => starts(event.action, block))
-  spec free_count = events.count(event => ends(event.action, block))
-  claim alloc_count == Int(stage(events, block) is not :unallocated)
-  claim free_count == Int(stage(events, block) is :freed)
+  spec alloc_count = events.count(event => starts(trace.reallocs, event.action, block))
+  spec free_count = events.count(event => ends(trace.reallocs, event.action, block))
+  claim alloc_count == Int(stage(trace, events, block) is not :unallocated)
+  claim free_count == Int(stage(trace, events, block) is :freed)
 }
 
 spec fn change_at(trace: Trace, time: Int, kind: Kind) -> Change {
@@ -58,6 +61,10 @@ spec fn rise(trace: Trace, event: Event) -> Int {
   match event.action {
     :alloc(block) => size_of(trace, block)
     :use(_) | :use_list(_) => 0
+    :realloc(at) => {
+      Realloc { ended, started } = trace.reallocs.get(at) else return 0
+      size_of(trace, started) - size_of(trace, ended)
+    }
     :free(block) => -size_of(trace, block)
   }
 }
@@ -67,12 +74,30 @@ pub spec fn live_bytes(trace: Trace, events: [Event]) -> Int {
   events.sum(event => rise(trace, event))
 }
 
+spec fn keeps_address(trace: Trace, realloc: Realloc) -> Bool {
+  trace.blocks.get(realloc.ended)?.address == trace.blocks.get(realloc.started)?.address
+}
+
+// The bytes that count at an event, on top of those that are live after it. Both of a realloc's
+// sizes count, or only the larger if it keeps its address.
+pub spec fn passing_bytes(trace: Trace, event: Event) -> Int {
+  claim result >= 0
+
+  :realloc(at) = event.action else return 0
+  realloc = trace.reallocs.get(at) else return 0
+  old_size = size_of(trace, realloc.ended)
+  new_size = size_of(trace, realloc.started)
+  (if keeps_address(trace, realloc) { max(old_size, new_size) } else { old_size + new_size })
+    - new_size
+}
+
 // The most bytes that are live at any point in these events.
 pub spec fn peak_of(trace: Trace, events: [Event]) -> Int {
   claim result >= live_bytes(trace, events)
 
-  if events.is_empty() { return 0 }
-  max(peak_of(trace, events[..events.size - 1]), live_bytes(trace, events))
+  last = events.last() else return 0
+  earlier = events[..events.size - 1]
+  max(peak_of(trace, earlier), live_bytes(trace, events) + passing_bytes(trace, last))
 }
 
 // Whether a block would be held at a time of the recorded trace, if these changes were made. An
@@ -86,8 +111,23 @@ pub spec fn is_held(trace: Trace, changes: [Change], block: Block, time: Int) ->
     and time <= (if is_earlier and uses.last + 1 < freed { Int(uses.last) } else { freed })
 }
 
+// The bytes that a block hands on at a time, to the block that takes its place at the same address.
+// They count once, as the new block's.
+pub spec fn size_handed_on(trace: Trace, block: Block, time: Int) -> Int {
+  claim 0 <= result <= block.size
+
+  if not (block.freed is some(freed) and freed == time) { return 0 }
+  some(:realloc(at)) = trace.events.get(time)?.action else return 0
+  realloc = trace.reallocs.get(at) else return 0
+  if keeps_address(trace, realloc) { min(block.size, size_of(trace, realloc.started)) } else { 0 }
+}
+
 pub spec fn size_held(trace: Trace, changes: [Change], block: Block, time: Int) -> Int {
-  if is_held(trace, changes, block, time) { block.size } else { 0 }
+  if is_held(trace, changes, block, time) {
+    block.size - size_handed_on(trace, block, time)
+  } else {
+    0
+  }
 }
 
 // The memory curve if these changes were made.

@@ -9,21 +9,26 @@ pub data Row {
   size: Int,
   line: Text,
   others: List<Named> = [],  // the further blocks of a use
+  ended: Named? = none,      // the old block of a realloc
 }
 
 pub data Named { block: Int, address: Int, size: Int }
 
 // The blocks of a row, in the order that it names them.
 pub fn Row.named(self) -> List<Named> {
-  [Named { block: @block, address: @address, size: @size }] + @others
+  own = Named { block: @block, address: @address, size: @size }
+  if @ended is some(ended) { [ended, own] } else { [own] + @others }
 }
 
 // Where a row names a block, if it's a use of that block.
 fn Row.rank_of(self, block: Int) -> Int? {
-  if @action != "use" { return none }
+  if @action == "alloc" or @action == "free" { return none }
+  if @ended is some(ended) { return [ended.block, @block].find(block) }
   if @block == block { return 0 }
   1 + try @others.find_where(other => other.block == block)
 }
+
+pub fn Row.has_size(self) -> Bool { @action == "alloc" or @action == "realloc" }
 
 // `kind` is "allocate_later", "free_earlier" or "add_free".
 pub data Edit { line: Text, kind: Text }
@@ -37,10 +42,22 @@ pub fn random_rows(seed: u32, count: Int) -> List<Row> {
   lines = 1 + rng.below(6)
   sizes = [2, 4, 100][rng.below(3)]
   has_lists = rng.below(2) == 0
+  has_reallocs = rng.below(2) == 0
   for block in 0..count {
     address = rng.below(addresses)
     line = "l{rng.below(lines)}"
     var row = match live.get(address) {
+      some(alloc) if has_reallocs and rng.below(4) == 0 => {
+        other = rng.below(addresses)
+        Row {
+          action: "realloc",
+          block,
+          address: if live.has(other) { address } else { other },
+          size: rng.below(sizes),
+          line,
+          ended: alloc.named()[0],
+        }
+      }
       some(alloc) => Row { ..alloc, action: if rng.below(3) == 0 { "free" } else { "use" }, line }
       none => Row { action: "alloc", block, address, size: rng.below(sizes), line }
     }
@@ -51,8 +68,8 @@ pub fn random_rows(seed: u32, count: Int) -> List<Row> {
       rng.shuffle(edit row.others)
     }
 
-    if row.action == "alloc" { live[address] = row }
-    if row.action == "free" { _ = live.swap_remove(address) }
+    if row.action == "free" or row.action == "realloc" { _ = live.swap_remove(address) }
+    if row.has_size() { live[row.address] = Row { ..row, ended: none } }
     rows.push(row)
   }
 
@@ -84,8 +101,9 @@ pub fn phased_rows(seed: u32) -> List<Row> {
 pub fn text_of(rows: [Row]) -> Text {
   var text = ""
   for row in rows {
-    size = if row.action == "alloc" { " {row.size}" } else { "" }
-    addresses = row.named().map(named => "0x{named.address}").join(",")
+    size = if row.has_size() { " {row.size}" } else { "" }
+    addresses =
+      row.named().map(named => "0x{named.address}").join(if row.has_size() { " " } else { "," })
     text.add("{row.action} {addresses}{size} {row.line}\n")
   }
 
@@ -97,14 +115,31 @@ pub fn peak_of(rows: [Row]) -> Int {
   for row in rows {
     if row.action == "alloc" { live += row.size }
     if row.action == "free" { live -= row.size }
+    if row.ended is some(ended) {
+      live -= ended.size
+      counted = if ended.address == row.address {
+        max(ended.size, row.size)
+      } else {
+        ended.size + row.size
+      }
+
+      peak = max(peak, live + counted)
+      live += row.size
+    }
+
     peak = max(peak, live)
   }
 
   peak
 }
 
-fn first_of(rows: [Row], action: Str, block: Int) -> Int? {
-  rows.find_where(row => row.action == action and row.block == block)
+fn start_of(rows: [Row], block: Int) -> Int {
+  rows.find_where(row => row.has_size() and row.block == block)
+    else panic("every block is allocated")
+}
+
+fn end_of(rows: [Row], block: Int) -> Int? {
+  rows.find_where(row => (row.action == "free" and row.block == block) or row.ended?.block == block)
 }
 
 fn first_use(rows: [Row], block: Int) -> Int? {
@@ -124,17 +159,24 @@ pub fn place_of_peak(recorded: [Row], rewritten: [Row], changes: [Edit]) -> Int 
   var count = 1
   while peak_of(rewritten[..count]) < peak { count += 1 }
   row = rewritten[count - 1]
-  allocated = recorded.find(row) else panic("only an allocation raises the peak")
+  allocated = recorded.find(row) else panic("only an allocation or a realloc raises the peak")
+  if row.action == "realloc" { return allocated }
   if not changes.has(Edit { line: row.line, kind: "allocate_later" }) { return allocated }
 
   first = first_use(recorded, row.block) else panic("an unused block would be dropped")
   if first == allocated + 1 { allocated } else { first }
 }
 
-// The rows of the allocations or frees that a change is about.
+// The rows of the allocations or frees that a change is about. A realloc never moves, but its new
+// block may need a free.
 fn rows_of(rows: [Row], change: Edit) -> List<Row> {
-  action = if change.kind == "free_earlier" { "free" } else { "alloc" }
-  rows.filter(row => row.line == change.line and row.action == action)
+  rows.filter(
+    row => row.line == change.line and match change.kind[..] {
+      "allocate_later" => row.action == "alloc"
+      "free_earlier" => row.action == "free"
+      else => row.has_size()
+    }
+  )
 }
 
 // A row's place in the rewritten trace: the recorded event that it's at, whether it's before that
@@ -156,8 +198,8 @@ pub fn apply(rows: [Row], changes: [Edit]) -> List<Row> {
         ("free_earlier", _, some(last)) if last != at - 1 => {
           places[at] = beside(rows, last, 1, row.block)
         }
-        ("add_free", _, some(last)) if first_of(rows, "free", row.block) is none => {
-          all.push(Row { ..row, action: "free", line: rows[last].line })
+        ("add_free", _, some(last)) if end_of(rows, row.block) is none => {
+          all.push(Row { ..row, action: "free", line: rows[last].line, ended: none })
           places.push(beside(rows, last, 1, row.block))
         }
         else => {}
@@ -173,7 +215,7 @@ pub fn apply(rows: [Row], changes: [Edit]) -> List<Row> {
 // block of its line.
 pub fn blocks_harmed_by(rows: [Row], change: Edit) -> Int {
   rows_of(rows, change).count(row => {
-    recorded_frees = Int(first_of(rows, "free", row.block) is not none)
+    recorded_frees = Int(end_of(rows, row.block) is not none)
     frees = match change.kind[..] {
       "add_free" => recorded_frees + 1
       "free_earlier" => Int(last_use(rows, row.block) is not none)
@@ -187,8 +229,8 @@ pub fn blocks_harmed_by(rows: [Row], change: Edit) -> Int {
 // A block's size times the length of its stretch, in the trace as it was recorded. That counts the
 // event that moves and those that it passes. An event that's next to its use doesn't move.
 fn block_area(rows: [Row], change: Edit, row: Row) -> Int {
-  allocated = first_of(rows, "alloc", row.block) else panic("every block is allocated")
-  freed = first_of(rows, "free", row.block)
+  allocated = start_of(rows, row.block)
+  freed = end_of(rows, row.block)
   end = freed else rows.size
   gap = match (change.kind[..], first_use(rows, row.block), last_use(rows, row.block)) {
     ("allocate_later", some(first), _) => first - allocated
@@ -208,8 +250,8 @@ fn area_of(rows: [Row], change: Edit) -> Int {
 // Whether a change would end a stretch that has at least one byte idle at this recorded event.
 fn is_idle_at(rows: [Row], change: Edit, place: Int) -> Bool {
   rows_of(rows, change).filter(row => block_area(rows, change, row) > 0).any(row => {
-    allocated = first_of(rows, "alloc", row.block) else panic("every block is allocated")
-    end = first_of(rows, "free", row.block) else rows.size
+    allocated = start_of(rows, row.block)
+    end = end_of(rows, row.block) else rows.size
     side = if change.kind == "allocate_later" { rows[..place + 1] } else { rows[place..] }
     allocated <= place <= end and first_use(side, row.block) is none
   })
@@ -286,12 +328,16 @@ pub fn heap_size_of(rows: [Row]) -> Int {
   var live = Map<Int, Placed>(), highest = 0
   for row in rows {
     if row.action == "free" { _ = live.swap_remove(row.block) }
-    if row.action != "alloc" { continue }
+    if not row.has_size() { continue }
+    if row.ended is some(ended) and ended.address == row.address {
+      _ = live.swap_remove(ended.block)
+    }
 
     room = max((row.size + 15) / 16, 1) * 16
     start = plain_start(live.values(), room)
     live[row.block] = Placed { start, end: start + room, bytes: row.size }
     highest = max(highest, start + room)
+    if row.ended is some(ended) { _ = live.swap_remove(ended.block) }
   }
 
   highest

@@ -243,6 +243,13 @@ fn levels(trace: Trace, life: Life) -> List<Int> {
     span = life.span(block, trace.end()) else continue
     result[span.from] += block.size
     result[span.until] -= block.size
+
+    // The bytes that a realloc keeps in place count once, as its new block's.
+    if trace.replacement_in_place(block) is some(replacement) {
+      kept = min(block.size, replacement.size)
+      result[replacement.allocated] -= kept
+      result[replacement.allocated + 1] += kept
+    }
   }
 
   spec rises = result

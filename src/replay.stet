@@ -1,24 +1,25 @@
 // Runs events on a simulated heap, to see what they really need.
 import ./heap { BestFit }
 import ./meaning { live_bytes, peak_of, stage }
-import ./trace { Block, Event, Trace }
+import ./trace { Event, Realloc, Trace }
 
 const prefetch_distance = 16
 
 pub data Replay {
   peak: Int,       // the most bytes that were live at once
   heap_size: Int,  // the most that the heap spanned, with padding and holes
-  uses: Int,
+  uses: Int,       // the events that use a block, including reallocs
 }
 
 // Whether the blocks that are live after these events each have a start, and share no bytes.
-spec fn are_apart(blocks: [Block], events: [Event], starts: [Int?]) -> Bool {
+spec fn are_apart(trace: Trace, events: [Event], starts: [Int?]) -> Bool {
   every id, start in starts {
-    (start is not none) == (stage(events, id) is :live) and every other_id, other_start in starts {
-      if id != other_id and start is some(a) and other_start is some(b) {
-        a + blocks[id].size <= b or b + blocks[other_id].size <= a
+    (start is not none) == (stage(trace, events, id) is :live)
+      and every other_id, other_start in starts {
+        if id != other_id and start is some(a) and other_start is some(b) {
+          a + trace.blocks[id].size <= b or b + trace.blocks[other_id].size <= a
+        }
       }
-    }
   }
 }
 
@@ -41,7 +42,7 @@ pub fn run(trace: Trace, events: [Event]) -> Replay {
     }
 
     // This is a rule of its own, which no claim needs: no two live blocks ever share bytes.
-    invariant are_apart(blocks, events[..at], starts)
+    invariant are_apart(trace, events[..at], starts)
 
     match events.get(at + prefetch_distance)?.action {
       some(:alloc(id)) | some(:use(id)) => starts.prefetch(id)
@@ -69,6 +70,24 @@ pub fn run(trace: Trace, events: [Event]) -> Replay {
           panic("a block is used outside its life")
         }
 
+        uses += 1
+      }
+      :realloc(which) => {
+        Realloc { ended, started } = trace.reallocs[which]
+        if starts[started] is not none { panic("a live block is allocated again") }
+        old_start = starts[ended].take() else panic("a block is reallocated outside its life")
+        (old_size, new_size) = (blocks[ended].size, blocks[started].size)
+        if trace.is_in_place(trace.reallocs[which]) {
+          heap.free(old_start, old_size)
+          starts[started] = heap.allocate(new_size)
+          peak = max(peak, live - old_size + new_size)
+        } else {
+          starts[started] = heap.allocate(new_size)
+          heap.free(old_start, old_size)
+          peak = max(peak, live + new_size)
+        }
+
+        live += new_size - old_size
         uses += 1
       }
       :free(id) => {

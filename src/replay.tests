@@ -8,14 +8,25 @@ test "a hole that's too small makes the heap larger than the live bytes" {
   expect run(trace, trace.events) == Replay { peak: 50, heap_size: 96, uses: 1 }
 }
 
+test "a realloc places its new block first, unless it keeps its address" {
+  (address, peak) = each((1, 48), (2, 80))
+  trace = parse("alloc 1 32 a\nrealloc 1 {address} 48 r")
+  expect run(trace, trace.events) == Replay { peak, heap_size: peak, uses: 1 }
+}
+
 test "a replay agrees with the model" (seed: u32) {
   scale = each(1, 13, (1 << 47) + 1)
-  rows = model.random_rows(seed, 200).map(row => model.Row { ..row, size: row.size * scale })
+  rows = model.random_rows(seed, 200).map(row => model.Row {
+    ..row,
+    size: row.size * scale,
+    ended: row.ended.map(ended => model.Named { ..ended, size: ended.size * scale }),
+  })
+
   trace = parse(model.text_of(rows))
   expect run(trace, trace.events) == Replay {
     peak: model.peak_of(rows),
     heap_size: model.heap_size_of(rows),
-    uses: rows.count(row => row.action == "use"),
+    uses: rows.count(row => row.action == "use" or row.action == "realloc"),
   }
 }
 

@@ -53,6 +53,16 @@ test "advice to add a free leaves out the blocks that are freed already" {
     """)
 }
 
+test "a block that a realloc ends is one that the program already frees" {
+  text = "alloc 1 8 a\nrealloc 1 1 16 r\nrealloc 1 1 32 r\nalloc 2 90 b\nuse 2 u"
+  expect report_on(text).contains("""
+    1. Add a free for the blocks from r
+       Idle:  1 block, 32 bytes in all, for up to 3 events (96 byte-events)
+       Where: just after the last use, such as r
+       Skip:  1 block that the program already frees
+    """)
+}
+
 test "advice to free earlier keeps the free of a block that's never used" {
   text = "alloc 1 8 a\nuse 1 u\nalloc 2 9 b\nuse 2 u\nfree 2 g\nfree 1 f\nalloc 1 8 a\nfree 1 f"
   expect report_on(text).contains("""

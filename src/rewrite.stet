@@ -9,7 +9,7 @@ import ./meaning {
   Stage, alloc_change, free_change, makes_sense, stage, live_bytes, most_held_before, peak_of,
   peak_with,
 }
-import ./trace { Block, BlockId, Event, Time, Trace }
+import ./trace { Block, BlockId, Event, Realloc, Time, Trace }
 
 pub spec fn uses_in(events: [Event]) -> [Event] {
   events.filter(event => event.action is not :alloc(_) | :free(_))
@@ -22,7 +22,7 @@ fn moves_if(block: Block, is_later: Bool, is_earlier: Bool) -> Moves {
   // A block that's allocated on first use, and never used, isn't allocated or freed.
   uses = block.uses else return Moves { alloc: is_later, free: is_later }
 
-  // An event that's already next to its use stays put.
+  // An event that's already next to its use stays put, and a realloc is that use itself.
   Moves {
     alloc: is_later and Int(uses.first) - block.allocated > 1,
     free: is_earlier and not (block.freed is some(freed) and Int(freed) - uses.last <= 1),
@@ -66,8 +66,8 @@ pub fn apply(trace: Trace, changes: [Change]) -> List<Event> {
 
   // No block is leaked that wasn't before, and only a block that's never used can be dropped.
   claim every id, block in trace.blocks {
-    (block.freed is none or stage(result, id) is not :live)
-      and (block.uses is none or stage(result, id) is not :unallocated)
+    (block.freed is none or stage(trace, result, id) is not :live)
+      and (block.uses is none or stage(trace, result, id) is not :unallocated)
   }
 
   moves = find_moves(trace, changes)
@@ -77,7 +77,7 @@ pub fn apply(trace: Trace, changes: [Change]) -> List<Event> {
     invariant makes_sense(trace, events)
     invariant if changes.is_empty() { events == trace.events[..time] }
     invariant every id, each_block in trace.blocks {
-      stage(events, id) == stage_before(each_block, moves[id], time)
+      stage(trace, events, id) == stage_before(each_block, moves[id], time)
     }
 
     invariant live_bytes(trace, events) == bytes_before(trace, changes, time)
@@ -88,6 +88,10 @@ pub fn apply(trace: Trace, changes: [Change]) -> List<Event> {
       :free(id) => if not moves[id].free { events.push(event) }
       :use(id) => add_use(edit events, trace, moves, Time(time), [id])
       :use_list(list) => add_use(edit events, trace, moves, Time(time), trace.lists[list])
+      :realloc(at) => {
+        Realloc { ended, started } = trace.reallocs[at]
+        add_use(edit events, trace, moves, Time(time), [ended, started])
+      }
     }
   }
 

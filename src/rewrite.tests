@@ -53,8 +53,31 @@ test "events that move go in the order of their use's row, and those next to it 
     """
 }
 
+test "a realloc never moves, though its old block's allocation and its new block's free do" {
+  trace = parse("""
+    alloc 0x1 10 a
+    alloc 0x2 20 a
+    realloc 0x1 0x3 30 grow
+    realloc 0x2 0x2 5 a
+    use 0x2 u
+    free 0x3 a
+    """)
+  expect text_of(trace, apply(trace, idle.all_changes(trace))) == """
+    alloc 0x1 10 a
+    realloc 0x1 0x3 30 grow
+    free 0x3 a
+    alloc 0x2 20 a
+    realloc 0x2 0x2 5 a
+    use 0x2 u
+    free 0x2 u
+
+    """
+}
+
 fn uses_of(rows: Str) -> List<Text> {
-  rows.lines().filter(row => row.starts_with("use")).map(row => "{row}")
+  rows.lines()
+    .filter(row => row.starts_with("use") or row.starts_with("realloc"))
+    .map(row => "{row}")
 }
 
 test "any set of changes gives the model's trace, which still makes sense" (seed: u32) {
@@ -69,6 +92,7 @@ test "any set of changes gives the model's trace, which still makes sense" (seed
   // The parser would refuse a use of a block that isn't live.
   saved = parse(text)
   expect uses_of(text_of(saved, saved.events)) == uses_of(model.text_of(rows))
+  expect plan.choose(saved, 0).start.bytes == model.peak_of(model.apply(rows, edits))
 }
 
 // It's too long for the model's search, and makes a deeper tree.
@@ -78,19 +102,11 @@ test "each step's peak, and its place, are those of its rewritten trace" (seed: 
   var changes = List<Change>(), edits = List<Edit>()
   for step in plan.choose(trace, 20).steps {
     changes.push(step.change)
-    var live = 0, peak = 0
-    for event in apply(trace, changes) {
-      if event.action is :alloc(id) { live += trace.blocks[id].size }
-      if event.action is :free(id) { live -= trace.blocks[id].size }
-      peak = max(peak, live)
-    }
-
-    expect step.peak.bytes == peak
-
     made = Edit { line: trace.lines[step.change.line], kind: step.change.kind.name }
     edits.push(made)
     rows = model.apply(recorded, edits)
     expect text_of(trace, apply(trace, changes)) == model.text_of(rows)
+    expect step.peak.bytes == model.peak_of(rows)
     expect step.peak.time == model.place_of_peak(recorded, rows, edits)
   }
 }

@@ -1,12 +1,13 @@
 // A trace as text, with one event on each row. ("Line" always means a line of the traced program.)
 //
-//   alloc ADDRESS SIZE LINE
-//   use   ADDRESS,ADDRESS,... LINE
-//   free  ADDRESS LINE
+//   alloc   ADDRESS SIZE LINE
+//   use     ADDRESS,ADDRESS,... LINE
+//   realloc OLD NEW SIZE LINE
+//   free    ADDRESS LINE
 import ./trace { BlockId, Event, LineId, Overflow, Trace }
 
 pub table Mistake | message: LogLine {
-  unknown_action  | "expected alloc, use or free"
+  unknown_action  | "expected alloc, use, realloc or free"
   bad_address     | "expected an address of up to 64 bits, in decimal or as 0x and hex"
   bad_size        | "expected a size in bytes, in decimal and below 2^63"
   no_line         | "expected a source line, such as load.c:12"
@@ -21,10 +22,15 @@ pub table Mistake | message: LogLine {
 pub data BadRow { number: Int, mistake: Mistake }
 
 // The word that a row starts with.
-type Verb = alloc | use | free
+type Verb = alloc | use | realloc | free
 
 // What a row says, with addresses in place of blocks.
-type Request = alloc(address: u64, size: Int) | use(u64) | use_list(List<u64>) | free(u64)
+type Request =
+  | alloc(address: u64, size: Int)
+  | use(u64)
+  | use_list(List<u64>)
+  | realloc(from: u64, to: u64, size: Int)
+  | free(u64)
 
 // A row that's been read, but whose addresses haven't been looked up yet.
 data Row { number: Int, request: Request, line: LineId }
@@ -86,6 +92,12 @@ fn parse_request(text: [u8]) -> (Request, [u8]) fails Mistake {
       (size_word, name) = cut_word(rest)
       (:alloc(address, size_word.parse_digits(10) else fail :bad_size), name)
     }
+    :realloc => {
+      (new_word, after_new) = cut_word(rest)
+      new_address = parse_address(new_word) else fail :bad_address
+      (size_word, name) = cut_word(after_new)
+      (:realloc(address, new_address, size_word.parse_digits(10) else fail :bad_size), name)
+    }
   }
 }
 
@@ -120,6 +132,11 @@ fn add_event(edit trace: Trace, edit live: Map<u64, BlockId>, row: Row) {
     :use(address) => trace.add_use(live.get(address) else fail Mistake.not_live, line)
     :use_list(addresses) => {
       trace.add_uses(addresses.map(address => live.get(address) else fail Mistake.not_live), line)
+    }
+    :realloc(from, to, size) => {
+      ended = live.swap_remove(from) else fail Mistake.not_live
+      if live.has(to) { fail Mistake.already_live }
+      live[to] = trace.add_realloc(ended, to, size, line)
     }
     :free(address) => trace.add_free(live.swap_remove(address) else fail Mistake.not_live, line)
   }
@@ -164,6 +181,7 @@ fn parse_verb(word: [u8]) -> Verb? {
   if word == "use" { return :use }
   if word == "alloc" { return :alloc }
   if word == "free" { return :free }
+  if word == "realloc" { return :realloc }
   none
 }
 
@@ -200,6 +218,10 @@ pub fn write<E>(trace: Trace, events: [Event], add: fn([u8]) fails E) {
       :use_list(list) => for at, id in trace.lists[list] {
         row.add(if at == 0 { "use " } else { "," })
         row.add("0x{blocks[id].address.hex(1)}")
+      }
+      :realloc(at) => {
+        (ended, started) = (blocks[trace.reallocs[at].ended], blocks[trace.reallocs[at].started])
+        row.add("realloc 0x{ended.address.hex(1)} 0x{started.address.hex(1)} {started.size}")
       }
       :free(id) => row.add("free 0x{blocks[id].address.hex(1)}")
     }

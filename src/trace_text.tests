@@ -42,6 +42,28 @@ test "a list is made of live addresses and single commas, and only a use has one
   expect mistake_in("alloc 1 8 a\nuse {each("1,2", "2,1")} u") == :not_live
 }
 
+test "a realloc is the last use of one block and the first of the next, even at address 0" {
+  expect parse("alloc 0 8 a\nrealloc 0 0x1 16 r").blocks == [
+    Block { address: 0, size: 8, allocated: 0, uses: Uses { first: 1, last: 1 }, freed: 1 },
+    Block { address: 1, size: 16, allocated: 1, uses: Uses { first: 1, last: 1 } },
+  ]
+}
+
+test "a realloc that can't be read, or can't have happened, is refused" {
+  (row, mistake) = each(
+    ("realloc 1 x 8 r", Mistake.bad_address),
+    ("realloc 1,1 3 8 r", Mistake.bad_address),
+    ("realloc 1 3 r", Mistake.bad_size),
+    ("realloc 1 3 8", Mistake.no_line),
+    ("realloc 0 3 8 r", Mistake.not_live),
+    ("realloc 1 2 8 r", Mistake.already_live),
+    ("realloc 1 3 8 r\nuse 1 u", Mistake.not_live),
+    ("realloc 1 1 {(1 << 62) - 15} r", Mistake.too_many_bytes),
+  )
+
+  expect mistake_in("alloc 1 8 a\nalloc 2 8 a\n{row}") == mistake
+}
+
 test parse_address {
   "0"                    => 0
   "0xfF"                 => 255
@@ -101,7 +123,12 @@ fn plain_bad_row(rows: [model.Row]) -> BadRow? {
   for at, row in rows {
     number = at + 1
     if row.action == "junk" { return BadRow { number, mistake: :unknown_action } }
-    if row.action == "alloc" {
+    if row.ended is some(ended) {
+      if not live.has(ended.address) { return BadRow { number, mistake: :not_live } }
+      live.retain(address => address != ended.address)
+    }
+
+    if row.has_size() {
       if live.has(row.address) { return BadRow { number, mistake: :already_live } }
       live.push(row.address)
       continue
@@ -181,8 +208,8 @@ fn spelled_address(number: Int, edit rng: random.Rng) -> Text {
 // Writes an event in any of the ways that a trace may, with a name that can look like part of one.
 fn spelled(row: model.Row, edit rng: random.Rng) -> Text {
   addresses = row.named().map(named => spelled_address(named.address, edit rng))
-  var fields: List<Text> = [row.action, addresses.join(",")]
-  if row.action == "alloc" { fields.push("{row.size}") }
+  var fields: List<Text> = [row.action, addresses.join(if row.has_size() { " \t" } else { "," })]
+  if row.has_size() { fields.push("{row.size}") }
 
   margins: List<Text> = ["", "", "", " ", "\t", "\r", "\u{c}"]
   var text = pick(edit rng, margins)
