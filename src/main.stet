@@ -1,4 +1,4 @@
-// lowpeak TRACE [-n N] [-o FILE]
+// lowpeak TRACE [-n N] [-o FILE] [--pointers]
 //
 // Finds the few allocations to delay and frees to bring forward that lower a program's peak most.
 import cli
@@ -16,14 +16,15 @@ data Options {
   trace: cli.FileOrDash,  // the trace, or - for standard input
   changes: Size = 5,      // propose at most N changes
   out: cli.File?,         // also save the rewritten trace
+  pointers: Bool,         // addresses are real, so a use may name any byte of a block
 }
 
 Options is cli.Cli {
-  trace as "TRACE", changes as "-n --changes", out as "-o --out"
+  trace as "TRACE", changes as "-n --changes", out as "-o --out", pointers as "--pointers"
 }
 
-fn read_trace(path: Path?) -> Trace {
-  var parser = Parser()
+fn read_trace(path: Path?, has_pointers: Bool) -> Trace {
+  var parser = Parser(has_pointers)
   io.reader_or_stdin(path).each_line(row => parser.add_row(row))
   parser.finish()
 }
@@ -64,7 +65,7 @@ fn main() -> u8 {
     return cli.report(cli.invalid("lowpeak", "--out would replace the trace"))
   }
 
-  trace = read_trace(options.trace.path()) catch e {
+  trace = read_trace(options.trace.path(), options.pointers) catch e {
     return match e {
       BadRow(row) => io.report(1, "lowpeak: row {row.number}: {row.mistake.message}")
       io.Error(error) => io.report(2, "lowpeak: {error}")

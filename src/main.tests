@@ -386,3 +386,67 @@ test "only the larger size counts at a realloc that keeps the address" with scen
     """
   with_tool(() => { expect run_command("-", input) == CommandResult { stdout } })
 }
+
+test "with --pointers, a use may name any byte, and other addresses are left out" with scenarios {
+  input = """
+    free 0 m.c:1
+    realloc 0 0x1000 256 m.c:2
+    use 0x1008,0x7ffc0 r.c:1
+    use 0x10ff r.c:2
+    use 0x1100 r.c:3
+    alloc 0x1100 512 w.c:1
+    use 0x7ffc0,0x1100,0x12ff w.c:2
+    free 0x1100 w.c:3
+    free 0x1000 m.c:9
+    """
+  stdout = """
+    Trace: 7 events, 2 blocks, 3 addresses left out
+    Peak:  768 bytes at event 4, w.c:1
+
+    1. Free earlier at m.c:9
+       Idle:  1 block, 256 bytes in all, for up to 4 events (1,024 byte-events)
+       Where: just after the last use, such as r.c:2
+       Gain:  256 bytes
+       Peak:  512 bytes at event 4, w.c:1
+
+    1 change lowers the peak by 256 bytes.
+    No other change would lower it.
+
+    Heap replay         recorded  rewritten
+    Peak of live bytes       768        512
+    Best-fit heap size       768        512
+    Confirmed: the peak is as predicted, and every use finds its block live.
+
+    """
+  with_tool(() => {
+    expect run_command("- --pointers", input) == CommandResult { stdout }
+    expect run_command("-", input).exit_code == 1
+    expect run_command("- --pointers", "use 0 a").stdout
+      .starts_with("Trace: 0 events, 0 blocks, 1 address left out\n")
+    expect run_command("- --pointers", "free 0 a").stdout.starts_with("Trace: 0 events, 0 blocks\n")
+  })
+}
+
+test "with --pointers, a mistake gets no report" with scenarios {
+  (message, input) = each(
+    (
+      "row 4: no live block has this address",
+      "alloc 0x1000 256 a.c:1\nrealloc 0x1000 0x1000 16 a.c:2\nuse 0x100f a.c:3\n"
+        + "use 0x1000,0x1010 a.c:4\n",
+    ),
+    (
+      "row 4: this block overlaps a live block",
+      "alloc 0x1000 256 a.c:1\nalloc 0x1100 16 a.c:2\nrealloc 0x1000 0xff0 272 a.c:3\n"
+        + "realloc 0xff0 0xff0 273 a.c:4\n",
+    ),
+    (
+      "row 3: two rows seem to have run together",
+      "alloc 0x1000 16 a.c:1\nalloc 0x2000 16 a.c:2\nfree 0 a.c:3use 0x1000,0x2000 a.c:4\n",
+    ),
+  )
+
+  with_tool(() => {
+    expect run_command("- --pointers", input)
+      == CommandResult { exit_code: 1, stderr: "lowpeak: {message}\n" }
+  })
+}

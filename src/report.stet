@@ -8,9 +8,12 @@ import ./plan { Plan, Step }
 import ./trace { LineId, Trace }
 
 pub fn describe(trace: Trace, plan: Plan, outcome: Outcome) -> Text {
-  var text =
-    "Trace: {trace.events.size.with_noun("event")}, {trace.blocks.size.with_noun("block")}\n"
-  text.add("Peak:  {describe_peak(trace, plan.start)}\n\n")
+  var text = "Trace: {trace.events.size.with_noun("event")}, {trace.blocks.size.with_noun("block")}"
+  if trace.addresses_left_out > 0 {
+    text.add(", {trace.addresses_left_out.with_noun("address", "addresses")} left out")
+  }
+
+  text.add("\nPeak:  {describe_peak(trace, plan.start)}\n\n")
 
   var previous = plan.start
   for at, step in plan.steps {

@@ -2,8 +2,8 @@
 import ./trace { Event, Trace }
 import ./trace_text { Parser }
 
-pub fn parse(text: Str) -> Trace {
-  var parser = Parser()
+pub fn parse(text: Str, has_pointers: Bool = false) -> Trace {
+  var parser = Parser(has_pointers)
   for row in text.lines() { parser.add_row(row) }
   parser.finish()
 }

@@ -47,6 +47,7 @@ pub type Trace {
   pub readonly lines: List<Text> = [],  // The names of source lines, in order of first appearance.
   pub readonly lists: List<List<BlockId>> = [],  // Each is in the order that its row names them.
   pub readonly reallocs: List<Realloc> = [],
+  pub addresses_left_out: Int = 0,  // Used addresses that were no block's, such as the stack's.
   total_bytes: ByteCount = 0,
 }
   claim @events.size <= max_events

@@ -4,6 +4,7 @@
 //   use     ADDRESS,ADDRESS,... LINE
 //   realloc OLD NEW SIZE LINE
 //   free    ADDRESS LINE
+import ./memory { Memory, range_of }
 import ./trace { BlockId, Event, LineId, Overflow, Trace }
 
 pub table Mistake | message: LogLine {
@@ -15,6 +16,10 @@ pub table Mistake | message: LogLine {
   run_together    | "two rows seem to have run together"
   already_live    | "a live block already has this address"
   not_live        | "no live block has this address"
+  not_a_start     | "no live block starts at this address"
+  starts_at_zero  | "a block can't start at address 0"
+  beyond_64_bits  | "this block covers an address beyond 64 bits"
+  overlap         | "this block overlaps a live block"
   too_many_events | "the trace has more than 4 billion events"
   too_many_bytes  | "the trace allocates more than 2^62 bytes in all"
 }
@@ -42,12 +47,15 @@ const batch_size = 1024
 pub type Parser {
   trace: Trace = Trace(),
   live: Map<u64, BlockId> = Map(),
+  memory: Memory?,  // It's only there if addresses are real pointers, and not mere names.
   line_ids: Map<List<u8>, LineId> = Map(),
   batch: List<Row> = [],
   rows_read: Int = 0,
 }
 
-pub fn Parser.new() -> Parser { Parser {} }
+pub fn Parser.new(has_pointers: Bool = false) -> Parser {
+  Parser { memory: if has_pointers { Memory() } else { none } }
+}
 
 // A mistake may only be reported by a later call, or by `finish`. It's always the trace's first.
 pub fn Parser.add_row(edit self, row: [u8]) fails BadRow {
@@ -66,13 +74,23 @@ pub fn Parser.finish(take self) -> Trace fails BadRow {
   take @trace
 }
 
-// Returns none for a blank row or a comment.
+// Returns none for a blank row, a comment or a row that's skipped.
 fn Parser.parse_row(edit self, text: [u8]) -> Row? fails Mistake {
   if text.has('\r') { fail :run_together }
   if text.is_empty() or text[0] == '#' { return none }
 
-  (request, name) = parse_request(text)
-  Row { number: @rows_read, request, line: @line_named(name) }
+  (written, name) = parse_request(text)
+  known_line = @line_ids.get(name)
+  if known_line is none { check_name(name) }
+
+  // A line only gets its id from a row that's an event, since ids settle ties between changes.
+  request = if edit @memory is some(memory) {
+    try follow_pointers(edit memory, written, edit @trace.addresses_left_out)
+  } else {
+    written
+  }
+
+  Row { number: @rows_read, request, line: known_line else @add_line(name) }
 }
 
 // Also returns the rest of the row, which names its line.
@@ -99,6 +117,42 @@ fn parse_request(text: [u8]) -> (Request, [u8]) fails Mistake {
       (:realloc(address, new_address, size_word.parse_digits(10) else fail :bad_size), name)
     }
   }
+}
+
+// Returns the same request with each block named by its start, or none if the row is skipped.
+fn follow_pointers(edit memory: Memory, take request: Request, edit left_out: Int) -> Request?
+    fails Mistake {
+  match take request {
+    :alloc(address, size) | :realloc(0, address, size) => {
+      start_block(edit memory, address, size)
+      :alloc(address, size)
+    }
+    :use(address) => :use(try start_of_used(memory, address, edit left_out))
+    :use_list(addresses) => {
+      starts = addresses.filter_map(address => start_of_used(memory, address, edit left_out))
+      if starts.is_empty() { none } else { :use_list(starts) }
+    }
+    :realloc(from, to, size) => {
+      if not memory.end(from) { fail :not_a_start }
+      start_block(edit memory, to, size)
+      :realloc(from, to, size)
+    }
+    :free(0) => none
+    :free(address) => if memory.end(address) { :free(address) } else { fail :not_a_start }
+  }
+}
+
+fn start_block(edit memory: Memory, address: u64, size: Int) fails Mistake {
+  if address == 0 { fail :starts_at_zero }
+  if not memory.add(range_of(address, size) else fail :beyond_64_bits) { fail :overlap }
+}
+
+// Returns none if the address is left out, because no block has covered it so far.
+fn start_of_used(memory: Memory, address: u64, edit left_out: Int) -> u64? fails Mistake {
+  if memory.start_of(address) is some(start) { return start }
+  if memory.was_ended(address) { fail :not_live }
+  left_out += 1
+  none
 }
 
 fn Parser.add_batch(edit self) fails BadRow {
@@ -142,12 +196,14 @@ fn add_event(edit trace: Trace, edit live: Map<u64, BlockId>, row: Row) {
   }
 }
 
-fn Parser.line_named(edit self, name: [u8]) -> LineId {
-  if @line_ids.get(name) is some(line) { return line }
+fn check_name(name: [u8]) fails Mistake {
+  if name.is_empty() { fail :no_line }
+  if holds_event(name) { fail :run_together }
+  if name.utf8() is none { fail :not_utf8 }
+}
 
-  if name.is_empty() { fail Mistake.no_line }
-  if holds_event(name) { fail Mistake.run_together }
-  line = @trace.add_line(name.utf8() else fail Mistake.not_utf8)
+fn Parser.add_line(edit self, name: [u8]) -> LineId {
+  line = @trace.add_line(name.utf8() else panic("the name has been checked"))
   @line_ids[name] = line
   line
 }

@@ -3,8 +3,8 @@ import ./model
 import ./samples { parse }
 import ./trace { Block, Uses }
 
-fn first_bad_row(text: Str) -> BadRow? {
-  _ = parse(text) catch bad { return bad }
+fn first_bad_row(text: Str, has_pointers: Bool = false) -> BadRow? {
+  _ = parse(text, has_pointers) catch bad { return bad }
   none
 }
 
@@ -244,5 +244,43 @@ test "a lone carriage return is refused on either side of a comment" (seed: u32)
   expect parse(rows.join("\r\n")).events.size == rows.size / 2
   for number in 1..rows.size {
     expect first_bad_row(joined_after(rows, number, "\r"))?.number == number
+  }
+}
+
+test "with pointers, a block has to have room, and is freed by its start" {
+  (row, mistake) = each(
+    ("alloc 0 8 a", Mistake.starts_at_zero),
+    ("realloc 0 0 8 a", Mistake.starts_at_zero),
+    ("realloc 16 0 0 a", Mistake.starts_at_zero),
+    ("alloc 0xfffffffffffffff8 9 a", Mistake.beyond_64_bits),
+    ("alloc 23 0 a", Mistake.overlap),
+    ("alloc 1 99 a", Mistake.overlap),
+    ("realloc 16 16 17 a", Mistake.overlap),
+    ("realloc 17 64 8 a", Mistake.not_a_start),
+    ("free 17 f", Mistake.not_a_start),
+    ("free 99 f", Mistake.not_a_start),
+    ("alloc 99 {1 << 62} a", Mistake.too_many_bytes),
+  )
+
+  text = "alloc 16 8 a\nalloc 32 0 a\n{row}\nnonsense"
+  expect first_bad_row(text, has_pointers: true) == BadRow { number: 3, mistake }
+}
+
+test "with pointers, a block may end at the last address" {
+  trace = parse("alloc 0xfffffffffffffff8 8 a\nuse 0xffffffffffffffff u", has_pointers: true)
+  expect samples.text_of(trace, trace.events[1..]) == "use 0xfffffffffffffff8 u\n"
+}
+
+test "a skipped row's form is checked, but its line doesn't appear" {
+  skipped = each("free 0", "use 0", "use 98,99")
+  trace = parse("{skipped} b\n{skipped} c\nalloc 1 8 a\nuse 1 b", has_pointers: true)
+  expect trace.lines == ["a", "b"] and trace.events.size == 2
+
+  expect first_bad_row(skipped, has_pointers: true)?.mistake == :no_line
+  expect first_bad_row("{skipped} ause 1,2 b", has_pointers: true)?.mistake == :run_together
+  var parser = Parser(has_pointers: true)
+  expect parser.add_row(concat(["{skipped} ", [0xff]])) fails BadRow {
+    number: 1,
+    mistake: :not_utf8,
   }
 }
