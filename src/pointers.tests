@@ -1,0 +1,115 @@
+// Drawn traces of real pointers, each with the answer that a table of every byte gives.
+import random
+import ./confirm
+import ./plan
+import ./samples { parse, text_of }
+import ./trace_text { BadRow }
+
+const address_count = 48
+
+type Job {
+  owners: List<Int?> = List.filled(address_count, none),  // the start of each byte's live block
+  was_covered: List<Bool> = List.filled(address_count, false),
+  rows: List<Text> = [],
+  events: Text = "",  // the same rows, as they should be saved
+  left_out: Int = 0,
+  ends_in_mistake: Bool = false,
+}
+
+// These three return false for a mistake.
+fn Job.allocate(edit self, start: Int, size: Int) -> Bool {
+  until = start + max(size, 1)
+  if start == 0 or @owners[start..until].any(owner => owner is not none) { return false }
+  @owners[start..until].fill(start)
+  @was_covered[start..until].fill(true)
+  true
+}
+
+fn Job.release(edit self, start: Int) -> Bool {
+  if not @owners.has(start) { return false }
+  @owners = @owners.map(owner => if owner == start { none } else { owner })
+  true
+}
+
+fn Job.touch(edit self, addresses: [Int], line: Str) -> Bool {
+  var starts = List<Text>()
+  for address in addresses {
+    match @owners[address] {
+      some(start) => starts.push_unique("0x{start.hex(1)}")
+      none if @was_covered[address] => return false
+      none => @left_out += 1
+    }
+  }
+
+  if not starts.is_empty() { @events.add("use {starts.join(",")} {line}\n") }
+  true
+}
+
+fn Job.add_row(edit self, edit rng: random.Rng) {
+  line = "l{rng.below(6)}"
+  size = rng.below(9)
+  anywhere = rng.below(address_count - 8)
+  start = if rng.below(4) == 0 { anywhere } else { @owners[anywhere] else 0 }
+  target = [start, rng.below(address_count - 8)][rng.below(2)]
+  @ends_in_mistake = not match rng.below(6) {
+    0 => {
+      @rows.push("alloc {anywhere} {size} {line}")
+      @events.add("alloc 0x{anywhere.hex(1)} {size} {line}\n")
+      @allocate(anywhere, size)
+    }
+    1 => {
+      @rows.push("free {start} {line}")
+      if start != 0 { @events.add("free 0x{start.hex(1)} {line}\n") }
+      start == 0 or @release(start)
+    }
+    2 => {
+      @rows.push("realloc {start} {target} {size} {line}")
+      @events.add(if start == 0 { "alloc" } else { "realloc 0x{start.hex(1)}" })
+      @events.add(" 0x{target.hex(1)} {size} {line}\n")
+      (start == 0 or @release(start)) and @allocate(target, size)
+    }
+    else => {
+      addresses = List.filled_by(1 + rng.below(4), _ => rng.below(address_count))
+      @rows.push("use {addresses.map(address => "{address}").join(",")} {line}")
+      @touch(addresses, line)
+    }
+  }
+}
+
+// Adds a row to a job 80 times, and passes each to `check`. It only keeps the rows that make sense.
+fn draw_job<E>(seed: u32, check: fn(Job) fails E) -> Job {
+  var rng = random.new(seed), job = Job {}
+  for _ in 0..80 {
+    var longer = copy job
+    longer.add_row(edit rng)
+    check(longer)
+    if not longer.ends_in_mistake { job = longer }
+  }
+
+  job
+}
+
+test "each byte leads to its own block, is left out, or is refused at its row" (seed: u32) {
+  _ = draw_job(seed, job => {
+    text = job.rows.join("\n")
+    if job.ends_in_mistake {
+      last_row = job.rows.size
+      expect parse(text, has_pointers: true) fails BadRow { number: last_row, .. }
+      return
+    }
+
+    trace = parse(text, has_pointers: true)
+    expect text_of(trace, trace.events) == job.events
+    expect trace.lines == parse(job.events).lines
+    expect trace.addresses_left_out == job.left_out
+  })
+}
+
+test "the saved trace reads back with the promised peak, with pointers or without" (seed: u32) {
+  trace = parse(draw_job(seed, _ => {}).rows.join("\n"), has_pointers: true)
+  chosen = plan.choose(trace, each(1, 3, 20))
+  text = text_of(trace, confirm.replay_plan(trace, chosen).rewritten_events)
+  saved = parse(text, has_pointers: each(true, false))
+  expect text_of(saved, saved.events) == text
+  expect plan.choose(saved, 0).start.bytes == chosen.final_peak().bytes
+}
