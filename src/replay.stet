@@ -44,14 +44,7 @@ pub fn run(trace: Trace, events: [Event]) -> Replay {
     // This is a rule of its own, which no claim needs: no two live blocks ever share bytes.
     invariant are_apart(trace, events[..at], starts)
 
-    match events.get(at + prefetch_distance)?.action {
-      some(:alloc(id)) | some(:use(id)) => starts.prefetch(id)
-      some(:free(id)) => {
-        starts.prefetch(id)
-        blocks.prefetch(id)
-      }
-      else => {}
-    }
+    if events.get(at + prefetch_distance) is some(later) { prefetch(trace, starts, later) }
 
     match event.action {
       :alloc(id) => {
@@ -99,4 +92,12 @@ pub fn run(trace: Trace, events: [Event]) -> Replay {
   }
 
   Replay { peak, heap_size: heap.highest_top, uses }
+}
+
+inline fn prefetch(trace: Trace, starts: [Int?], event: Event) {
+  if event.action is :alloc(id) | :use(id) | :free(id) { starts.prefetch(id) }
+  if event.action is :free(id) { trace.blocks.prefetch(id) }
+  if event.action is :use_list(list) {
+    for id in trace.lists[list] { starts.prefetch(id) }
+  }
 }

@@ -157,8 +157,11 @@ fn start_of_used(memory: Memory, address: u64, edit left_out: Int) -> u64? fails
 
 fn Parser.add_batch(edit self) fails BadRow {
   for row in @batch {
-    (:alloc(address, _) | :use(address) | :free(address)) = row.request else continue
-    if @live.get(address) is some(block) { @trace.blocks.prefetch(block) }
+    match row.request {
+      :alloc(address, _) | :use(address) | :realloc(address, _, _) | :free(address) =>
+        @prefetch(address)
+      :use_list(addresses) => for address in addresses { @prefetch(address) }
+    }
   }
 
   for row in @batch {
@@ -174,6 +177,10 @@ fn Parser.add_batch(edit self) fails BadRow {
   }
 
   @batch.clear()
+}
+
+inline fn Parser.prefetch(self, address: u64) {
+  if @live.get(address) is some(block) { @trace.blocks.prefetch(block) }
 }
 
 fn add_event(edit trace: Trace, edit live: Map<u64, BlockId>, row: Row) {
