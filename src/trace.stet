@@ -151,6 +151,8 @@ pub fn Trace.is_in_place(self, realloc: Realloc) -> Bool {
 
 // The block that a realloc puts in this one's place, at the same address.
 pub fn Trace.replacement_in_place(self, block: Block) -> Block? {
+  if @reallocs.is_empty() { return none }
+
   // Only a realloc frees a block at its last use, so other blocks need no look at the events.
   freed = try block.freed
   if block.uses?.last != freed { return none }

@@ -75,7 +75,7 @@ pub fn Parser.finish(take self) -> Trace fails BadRow {
 }
 
 // Returns none for a blank row, a comment or a row that's skipped.
-fn Parser.parse_row(edit self, text: [u8]) -> Row? fails Mistake {
+inline fn Parser.parse_row(edit self, text: [u8]) -> Row? fails Mistake {
   if text.has('\r') { fail :run_together }
   if text.is_empty() or text[0] == '#' { return none }
 
@@ -94,7 +94,7 @@ fn Parser.parse_row(edit self, text: [u8]) -> Row? fails Mistake {
 }
 
 // Also returns the rest of the row, which names its line.
-fn parse_request(text: [u8]) -> (Request, [u8]) fails Mistake {
+inline fn parse_request(text: [u8]) -> (Request, [u8]) fails Mistake {
   (verb_word, after_verb) = cut_word(text)
   verb = parse_verb(verb_word) else fail :unknown_action
   (address_word, rest) = cut_word(after_verb)
@@ -183,7 +183,7 @@ inline fn Parser.prefetch(self, address: u64) {
   if @live.get(address) is some(block) { @trace.blocks.prefetch(block) }
 }
 
-fn add_event(edit trace: Trace, edit live: Map<u64, BlockId>, row: Row) {
+inline fn add_event(edit trace: Trace, edit live: Map<u64, BlockId>, row: Row) {
   line = row.line
   match row.request {
     :alloc(address, size) => {
