@@ -57,7 +57,7 @@ pub spec fn free_change(trace: Trace, block: Block) -> Change {
 
 pub spec fn size_of(trace: Trace, block: Int) -> Int { trace.blocks.get(block)?.size else 0 }
 
-spec fn rise(trace: Trace, event: Event) -> Int {
+pub spec fn rise(trace: Trace, event: Event) -> Int {
   match event.action {
     :alloc(block) => size_of(trace, block)
     :use(_) | :use_list(_) => 0

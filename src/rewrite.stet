@@ -7,9 +7,9 @@ part proofs/rewrite
 import ./idle { Change }
 import ./meaning {
   Stage, alloc_change, free_change, makes_sense, stage, live_bytes, most_held_before, peak_of,
-  peak_with,
+  peak_with, bytes_held, is_held, size_held, rise, passing_bytes, size_of,
 }
-import ./trace { Block, BlockId, Event, Realloc, Time, Trace }
+import ./trace { Block, BlockId, Event, Realloc, Time, Trace, has_no_repeats }
 
 pub spec fn uses_in(events: [Event]) -> [Event] {
   events.filter(event => event.action is not :alloc(_) | :free(_))
@@ -33,9 +33,13 @@ spec fn moves_of(trace: Trace, changes: [Change], block: Block) -> Moves {
   moves_if(block, changes.has(alloc_change(trace, block)), changes.has(free_change(trace, block)))
 }
 
+spec fn are_moves_of(moves: [Moves], trace: Trace, changes: [Change]) -> Bool {
+  moves.size == trace.blocks.size
+    and every id, block in trace.blocks { moves[id] == moves_of(trace, changes, block) }
+}
+
 fn find_moves(trace: Trace, changes: [Change]) -> List<Moves> {
-  claim result.size == trace.blocks.size
-  claim every id, block in trace.blocks { result[id] == moves_of(trace, changes, block) }
+  claim are_moves_of(result, trace, changes)
 
   var is_made = List.filled(idle.all_changes(trace).size, false)
   for at, change in changes {
@@ -76,21 +80,18 @@ pub fn apply(trace: Trace, changes: [Change]) -> List<Event> {
     invariant uses_in(events) == uses_in(trace.events[..time])
     invariant makes_sense(trace, events)
     invariant if changes.is_empty() { events == trace.events[..time] }
-    invariant every id, each_block in trace.blocks {
-      stage(trace, events, id) == stage_before(each_block, moves[id], time)
-    }
-
-    invariant live_bytes(trace, events) == bytes_before(trace, changes, time)
+    invariant is_rewritten_until(trace, moves, events, time)
     invariant peak_of(trace, events) == most_held_before(trace, changes, time)
 
+    proof held_at_alloc_or_free(trace, changes, moves, events, time)
     match event.action {
       :alloc(id) => if not moves[id].alloc { events.push(event) }
       :free(id) => if not moves[id].free { events.push(event) }
-      :use(id) => add_use(edit events, trace, moves, Time(time), [id])
-      :use_list(list) => add_use(edit events, trace, moves, Time(time), trace.lists[list])
+      :use(id) => add_use(edit events, trace, changes, moves, Time(time), [id])
+      :use_list(list) => add_use(edit events, trace, changes, moves, Time(time), trace.lists[list])
       :realloc(at) => {
         Realloc { ended, started } = trace.reallocs[at]
-        add_use(edit events, trace, moves, Time(time), [ended, started])
+        add_use(edit events, trace, changes, moves, Time(time), [ended, started])
       }
     }
   }
@@ -103,19 +104,122 @@ pub fn apply(trace: Trace, changes: [Change]) -> List<Event> {
 inline fn add_use(
   edit events: List<Event>,
   trace: Trace,
+  changes: [Change],
   moves: [Moves],
   time: Time,
   used: [BlockId],
 ) {
-  for id in used {
-    if moves[id].alloc and trace.blocks[id].uses?.first == time {
+  proved require are_moves_of(moves, trace, changes) and are_used_at(trace, time, used)
+  proved require makes_sense(trace, events) and is_rewritten_until(trace, moves, events, time)
+  claim makes_sense(trace, events) and is_rewritten_until(trace, moves, events, time + 1)
+  claim uses_in(events) == uses_in(old events) + [trace.events[time]]
+  claim peak_of(trace, events) == max(peak_of(trace, old events), bytes_held(trace, changes, time))
+  claim if changes.is_empty() { events == old events + [trace.events[time]] }
+
+  add_allocs(edit events, trace, moves, time, used)
+  prove is_rewritten_at(trace, moves, events, time)
+  proof held_at_use(trace, changes, moves, events, time)
+  events.push(trace.events[time])
+  add_frees(edit events, trace, moves, time, used)
+}
+
+fn allocates_at(block: Block, moved: Moves, time: Time) -> Bool {
+  moved.alloc and block.uses?.first == time
+}
+
+fn frees_at(block: Block, moved: Moves, time: Time) -> Bool {
+  moved.free and block.uses?.last == time
+}
+
+inline fn add_allocs(
+  edit events: List<Event>,
+  trace: Trace,
+  moves: [Moves],
+  time: Time,
+  used: [BlockId],
+) {
+  proved require moves.size == trace.blocks.size
+    and has_no_repeats(used)
+    and makes_sense(trace, events)
+  proved require every id in used {
+    id < moves.size
+      and if allocates_at(trace.blocks[id], moves[id], time) {
+        stage(trace, events, id) is :unallocated
+      }
+  }
+
+  claim makes_sense(trace, events) and uses_in(events) == uses_in(old events)
+  claim peak_of(trace, events) == max(peak_of(trace, old events), live_bytes(trace, events))
+  claim if every moved in moves { not moved.alloc } { events == old events }
+  claim every id, block in trace.blocks {
+    stage(trace, events, id)
+      == if names(used, id) and allocates_at(block, moves[id], time) {
+        :live
+      } else {
+        stage(trace, old events, id)
+      }
+  }
+
+  for at, id in used {
+    invariant makes_sense(trace, events) and uses_in(events) == uses_in(old events)
+    invariant peak_of(trace, events) == max(peak_of(trace, old events), live_bytes(trace, events))
+    invariant if every moved in moves { not moved.alloc } { events == old events }
+    invariant every other, block in trace.blocks {
+      stage(trace, events, other)
+        == if names(used[..at], other) and allocates_at(block, moves[other], time) {
+          :live
+        } else {
+          stage(trace, old events, other)
+        }
+    }
+
+    if allocates_at(trace.blocks[id], moves[id], time) {
       events.push(Event { action: :alloc(id), line: trace.line_at(trace.blocks[id].allocated) })
     }
   }
+}
 
-  events.push(trace.events[time])
-  for id in used {
-    if moves[id].free and trace.blocks[id].uses?.last == time {
+inline fn add_frees(
+  edit events: List<Event>,
+  trace: Trace,
+  moves: [Moves],
+  time: Time,
+  used: [BlockId],
+) {
+  proved require moves.size == trace.blocks.size
+    and has_no_repeats(used)
+    and makes_sense(trace, events)
+  proved require every id in used {
+    id < moves.size
+      and if frees_at(trace.blocks[id], moves[id], time) { stage(trace, events, id) is :live }
+  }
+
+  claim makes_sense(trace, events) and uses_in(events) == uses_in(old events)
+  claim peak_of(trace, events) == peak_of(trace, old events)
+  claim if every moved in moves { not moved.free } { events == old events }
+  claim every id, block in trace.blocks {
+    stage(trace, events, id)
+      == if names(used, id) and frees_at(block, moves[id], time) {
+        :freed
+      } else {
+        stage(trace, old events, id)
+      }
+  }
+
+  for at, id in used {
+    invariant makes_sense(trace, events) and uses_in(events) == uses_in(old events)
+    invariant peak_of(trace, events) == peak_of(trace, old events)
+    invariant if every moved in moves { not moved.free } { events == old events }
+    invariant every other, block in trace.blocks {
+      stage(trace, events, other)
+        == if names(used[..at], other) and frees_at(block, moves[other], time) {
+          :freed
+        } else {
+          stage(trace, old events, other)
+        }
+    }
+
+    if frees_at(trace.blocks[id], moves[id], time) {
       events.push(Event {
         action: :free(id),
         line: trace.line_at(trace.blocks[id].freed else time),

@@ -70,7 +70,7 @@ pub type Trace {
       }
   }
 
-spec fn has_no_repeats(list: [BlockId]) -> Bool {
+pub spec fn has_no_repeats(list: [BlockId]) -> Bool {
   every later in 0..list.size {
     every earlier in 0..later { list[earlier] != list[later] }
   }
@@ -193,6 +193,11 @@ pub fn Trace.add_uses(edit self, named: [BlockId], line: LineId) {
   now = @next_time()
   var list = List<BlockId>()
   for block in named {
+    invariant has_no_repeats(list)
+    invariant every id in list {
+      is_in_use(@blocks, id, now) and @blocks[id].uses?.last == now
+    }
+
     if @blocks[block].uses?.last == now { continue }
     @blocks[block].mark_used(now)
     list.push(block)
