@@ -4,7 +4,7 @@
 //   use     ADDRESS,ADDRESS,... LINE
 //   realloc OLD NEW SIZE LINE
 //   free    ADDRESS LINE
-import ./memory { Memory, range_of }
+import ./memory { Memory, Range, range_of }
 import ./trace { BlockId, Event, LineId, Overflow, Trace }
 
 pub table Mistake | message: LogLine {
@@ -119,9 +119,52 @@ inline fn parse_request(text: [u8]) -> (Request, [u8]) fails Mistake {
   }
 }
 
+spec fn used_in(request: Request?) -> [u64] {
+  match request {
+    some(:use(address)) => [address]
+    some(:use_list(addresses)) => addresses
+    else => []
+  }
+}
+
+spec fn starts_block(request: Request, block: Range) -> Bool {
+  (:alloc(start, size) | :realloc(_, start, size)) = request else return false
+  block.first == start and block.last == start + max(size, 1) - 1
+}
+
+spec fn ends_block(request: Request, block: Range) -> Bool {
+  request is :free(start) | :realloc(start, _, _) and start != 0 and block.first == start
+}
+
 // Returns the same request with each block named by its start, or none if the row is skipped.
 fn follow_pointers(edit memory: Memory, take request: Request, edit left_out: Int) -> Request?
     fails Mistake {
+  // A block is live from the row that starts it until the row that ends it.
+  claim if succeeds {
+    every block: Range {
+      memory.is_live(block)
+        == (starts_block(old request, block)
+          or ((old memory).is_live(block) and not ends_block(old request, block)))
+    }
+  }
+
+  // A use of any of its bytes is a use of that block, and a row uses no other blocks.
+  claim if succeeds {
+    every address in used_in(old request) {
+      every block: Range {
+        if memory.is_live(block) and block.first <= address <= block.last {
+          used_in(result).has(block.first)
+        }
+      }
+    }
+  }
+
+  claim if succeeds {
+    every start in used_in(result) {
+      any address in used_in(old request) { memory.start_of(address) == start }
+    }
+  }
+
   match take request {
     :alloc(address, size) | :realloc(0, address, size) => {
       start_block(edit memory, address, size)
