@@ -100,7 +100,7 @@ pub fn apply(trace: Trace, changes: [Change]) -> List<Event> {
 }
 
 // Adds the recorded event that uses these blocks, between the allocations and the frees that move
-// to it.
+// to it. Only the claims need `changes`.
 inline fn add_use(
   edit events: List<Event>,
   trace: Trace,
@@ -118,7 +118,7 @@ inline fn add_use(
 
   add_allocs(edit events, trace, moves, time, used)
   prove is_rewritten_at(trace, moves, events, time)
-  proof held_at_use(trace, changes, moves, events, time)
+  proof held_at_event(trace, changes, moves, events, time)
   events.push(trace.events[time])
   add_frees(edit events, trace, moves, time, used)
 }
