@@ -103,7 +103,6 @@ pub fn choose(trace: Trace, max_changes: Size) -> Plan {
   var curve = Curve(levels(trace, :held))
   var groups = idle.find_groups(trace)
   start = curve.peak()
-  proof curve_starts_as_recorded(trace)
   proof top_is_the_peak(curve, trace, [])
 
   // A step that gains nothing may clear the way for one that does, as when two moments tie for the
@@ -111,6 +110,8 @@ pub fn choose(trace: Trace, max_changes: Size) -> Plan {
   var steps = List<Step>(), useful_steps: Size = 0
   while steps.size < max_changes and curve.top > lowest {
     invariant is_curve_with(curve, trace, changes_in(steps))
+
+    // A change that's been made has no group left, so it can't be chosen again.
     invariant are_groups_left(groups, trace, changes_in(steps))
     invariant every at, step in steps { is_step_after(step, trace, changes_in(steps[..at])) }
     invariant has_every_group(groups, trace, changes_in(steps))

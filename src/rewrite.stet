@@ -80,8 +80,10 @@ pub fn apply(trace: Trace, changes: [Change]) -> List<Event> {
     invariant uses_in(events) == uses_in(trace.events[..time])
     invariant makes_sense(trace, events)
     invariant if changes.is_empty() { events == trace.events[..time] }
-    invariant is_rewritten_until(trace, moves, events, time)
     invariant peak_of(trace, events) == most_held_before(trace, changes, time)
+
+    // Each block stands where its moves say it should, which settles the live bytes too.
+    invariant is_rewritten_until(trace, moves, events, time)
 
     proof held_at_alloc_or_free(trace, changes, moves, events, time)
     match event.action {
@@ -161,9 +163,6 @@ inline fn add_allocs(
   }
 
   for at, id in used {
-    invariant makes_sense(trace, events) and uses_in(events) == uses_in(old events)
-    invariant peak_of(trace, events) == max(peak_of(trace, old events), live_bytes(trace, events))
-    invariant if every moved in moves { not moved.alloc } { events == old events }
     invariant every other, block in trace.blocks {
       stage(trace, events, other)
         == if names(used[..at], other) and allocates_at(block, moves[other], time) {

@@ -193,7 +193,6 @@ pub fn Trace.add_uses(edit self, named: [BlockId], line: LineId) {
   now = @next_time()
   var list = List<BlockId>()
   for block in named {
-    invariant has_no_repeats(list)
     invariant every id in list {
       is_in_use(@blocks, id, now) and @blocks[id].uses?.last == now
     }

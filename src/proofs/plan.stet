@@ -33,12 +33,14 @@ proof fn curve_is_within_peak(trace: Trace, changes: [Change], time: Int) {
   require 0 <= time <= trace.events.size
   claim bytes_held(trace, changes, time) <= peak_with(trace, changes)
 
-  if time < trace.events.size { return }
-  sum_le(
-    trace.blocks,
-    block => size_held(trace, changes, block, time),
-    block => size_held(trace, changes, block, time - 1),
-  )
+  // No block holds more then than it did at the last event.
+  if time == trace.events.size {
+    sum_le(
+      trace.blocks,
+      block => size_held(trace, changes, block, time),
+      block => size_held(trace, changes, block, time - 1),
+    )
+  }
 }
 
 proof fn top_is_the_peak(curve: Curve, trace: Trace, changes: [Change]) {
@@ -48,12 +50,6 @@ proof fn top_is_the_peak(curve: Curve, trace: Trace, changes: [Change]) {
   curve.top_is_a_level()
   prove every time in 0..curve.size() { curve.level(time) <= peak_with(trace, changes) } by {
     curve_is_within_peak(trace, changes, time)
-  }
-}
-
-proof fn curve_starts_as_recorded(trace: Trace) {
-  claim every time in 0..=trace.events.size {
-    bytes_held(trace, [], time) == bytes_during(trace, :held, trace.blocks, time)
   }
 }
 
@@ -77,20 +73,6 @@ proof fn other_groups_are_left(groups: [Group], trace: Trace, made: [Change], at
   claim are_groups_left(groups.without(at), trace, made + [groups[at].change])
 }
 
-proof fn higher_curve_higher_peak(trace: Trace, a: [Change], b: [Change]) {
-  require every time in 0..=trace.events.size {
-    bytes_held(trace, a, time) >= bytes_held(trace, b, time)
-  }
-
-  claim peak_with(trace, a) >= peak_with(trace, b)
-
-  prove every time in 0..trace.events.size {
-    bytes_held(trace, b, time) <= peak_with(trace, a)
-  } by {
-    curve_is_within_peak(trace, a, time)
-  }
-}
-
 proof fn no_area_no_savings(trace: Trace, change: Change, blocks: [Block], time: Int) {
   require every block in blocks { idle_length(trace, change, block) >= 0 }
   claim area_saved(trace, change, blocks) >= 0
@@ -109,11 +91,8 @@ proof fn no_group_no_gain(trace: Trace, made: [Change], change: Change) {
   prove every time in 0..=trace.events.size {
     bytes_held(trace, made + [change], time) >= bytes_held(trace, made, time)
   } by {
-    one_more_change(trace, made, change, time)
     no_area_no_savings(trace, change, trace.blocks, time)
   }
-
-  higher_curve_higher_peak(trace, made + [change], made)
 }
 
 proof fn more_changes_never_raise_the_peak(trace: Trace, made: [Change], change: Change) {
@@ -234,11 +213,6 @@ proof fn most_needed_is_lowest(bytes: Int, trace: Trace, changes: [Change]) {
       <= peak_with(trace, changes)
   } by {
     curve_is_within_peak(trace, changes, time)
-    sum_le(
-      trace.blocks,
-      block => size_during(trace, :needed, block, time),
-      block => size_held(trace, changes, block, time),
-    )
   }
 
   if not has_every_change(trace, changes) { return }

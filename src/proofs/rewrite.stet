@@ -110,7 +110,13 @@ proof fn live_bytes_at(
 
 // What's held at an event is what's live just before it, apart from the blocks that it starts or
 // ends.
-proof fn held_at_event(trace: Trace, changes: [Change], moves: [Moves], events: [Event], time: Int) {
+proof fn held_at_event(
+  trace: Trace,
+  changes: [Change],
+  moves: [Moves],
+  events: [Event],
+  time: Int,
+) {
   require 0 <= time < trace.events.size and are_moves_of(moves, trace, changes)
   require makes_sense(trace, events) and is_rewritten_at(trace, moves, events, time)
 
