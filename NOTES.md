@@ -1,7 +1,7 @@
 # Notes
 
 ## Open questions about the spec
-None.
+- Should a note that ends in a whole event, such as `# free 2 blocks`, be ignored too? Notes are meant to be ignored, but `use 1 a.c:2 # free 2 blocks` is also what's left if `use 1 a.c:2 #` and `free 2 blocks` lose their line feed. Rule 8 comes first, so the row is refused. Ignoring such a note would let a lost use go unnoticed, and the advice could then free a block that's still needed.
 
 ## Rules that must always hold
 1. A proposal never takes a block away while my program still uses it. Whichever changes are made, every block that an event uses is live at that event.
@@ -14,6 +14,7 @@ None.
 8. If two event rows lose the line feed between them, I get a refusal, and never advice.
 9. The saved trace reads back with exactly the promised peak, without `--pointers`, and with it if it was used.
 10. With `--pointers`, a use of any byte of a live block is never left out or given to another block.
+11. Any report or saved trace that I get is the one that I'd get with the notes taken off.
 
 ## Other rules
 - Time is counted in events, so an area is in bytes times events.
@@ -32,6 +33,7 @@ None.
 - Each event is saved as one row, which names each of its blocks once, by its start in hex. Skipped rows and addresses that were left out aren't saved, and a realloc that was a plain alloc is saved as `alloc`.
 - The simulated heap is best fit, with 16-byte alignment and no headers. At a realloc it places the new block before it releases the old, unless their recorded addresses are the same. Its size doesn't affect the choice of changes, but the report warns if they make it larger.
 - A trace is refused at its first mistake, which includes using or freeing an address that isn't live, and allocating one that is. Without `--pointers`, 0 is a name like any other, so a recorded `free(NULL)` is such a mistake.
+- An event in a note is judged by its form alone, and not by whether its addresses are live, or its LINE is UTF-8.
 - With `--pointers`, a realloc whose NEW is 0 is a mistake, as a recorded `malloc` that failed is. A skipped row is no appearance of its line, so it can't settle a tie.
 - A trace can have up to 4 billion events, and allocate up to 2^62 bytes in all. Each realloc's SIZE counts in full toward that.
 - `--out` can't name the trace's own file, even if that's given as standard input. If the trace comes through a pipe, `--out` may replace any file, since a pipe doesn't say where it came from.
