@@ -4,6 +4,8 @@
 //   use     ADDRESS,ADDRESS,... LINE
 //   realloc OLD NEW SIZE LINE
 //   free    ADDRESS LINE
+//
+// A `#` after a blank starts a note, which runs to the end of the row.
 import ./memory { Memory, Range, range_of }
 import ./trace { BlockId, Event, LineId, Overflow, Trace }
 
@@ -79,9 +81,11 @@ inline fn Parser.parse_row(edit self, text: [u8]) -> Row? fails Mistake {
   if text.has('\r') { fail :run_together }
   if text.is_empty() or text[0] == '#' { return none }
 
-  (written, name) = parse_request(text)
+  (event, note) = cut_note(text)
+  (written, name) = parse_request(event)
   known_line = @line_ids.get(name)
   if known_line is none { check_name(name) }
+  if ends_in_event(note) { fail :run_together }
 
   // A line only gets its id from a row that's an event, since ids settle ties between changes.
   request = if edit @memory is some(memory) {
@@ -91,6 +95,23 @@ inline fn Parser.parse_row(edit self, text: [u8]) -> Row? fails Mistake {
   }
 
   Row { number: @rows_read, request, line: known_line else @add_line(name) }
+}
+
+// Returns the row without its note, and the note, which is empty if there's none.
+inline fn cut_note(text: [u8]) -> ([u8], [u8]) {
+  start = find_note(text) else return (text, text[..0])
+  (text[..start].trim_end(), text[start..])
+}
+
+inline fn find_note(text: [u8]) -> Int? {
+  var from = 0
+  while text[from..].find('#') is some(offset) {
+    at = from + offset
+    if at > 0 and blanks.has(text[at - 1]) { return at }
+    from = at + 1
+  }
+
+  none
 }
 
 // Also returns the rest of the row, which names its line.
@@ -273,6 +294,28 @@ fn holds_event(name: [u8]) -> Bool {
   }
 
   false
+}
+
+// Whether a note ends in a whole event's row, as it does if its own row lost its line feed. Notes
+// are free text, so this asks for more than `holds_event` does, and lets `alloc 2 failed` pass.
+fn ends_in_event(note: [u8]) -> Bool {
+  var rest = note
+  while not rest.is_empty() {
+    (word, after_word) = cut_word(rest)
+    for verb in Verb.all {
+      if word.ends_with(verb.name) and is_event(rest[word.size - verb.name.size..]) { return true }
+    }
+
+    rest = after_word
+  }
+
+  false
+}
+
+// Whether this has the form of an event's row, with a line before any note of its own.
+fn is_event(text: [u8]) -> Bool {
+  (_, name) = parse_request(text) catch _ { return false }
+  not name.is_empty() and name[0] != '#'
 }
 
 const blanks = ascii_set(" \t")

@@ -198,6 +198,74 @@ test "an event that's joined to the end of a comment is part of the comment" {
   expect parse("alloc 1 8 a\n# next phaseuse 1 b").events.size == 1
 }
 
+test "the first # after a blank starts a note, and the line is what comes before it" {
+  (rest, line) = each(
+    ("job.c:34 # t=1600139", "job.c:34"),
+    ("frame #3", "frame"),
+    ("a\t#", "a"),
+    ("a \u{c}\t # b # c #", "a"),
+    ("Job#run:4", "Job#run:4"),
+    ("my job#2.rb## #8", "my job#2.rb##"),
+    ("a\u{c}#b", "a\u{c}#b"),
+    ("reuse 2 # b", "reuse 2"),
+  )
+
+  expect parse("alloc 1 8 {rest}").lines == [line]
+}
+
+test "a note needn't be UTF-8, but the line before it has to be" {
+  var parser = Parser()
+  parser.add_row(concat(["alloc 1 8 a # ", [0xff]]))
+  expect parser.finish().lines == ["a"]
+
+  parser = Parser()
+  expect parser.add_row(concat(["alloc 1 8 ", [0xff], " # b"])) fails BadRow {
+    number: 1,
+    mistake: :not_utf8,
+  }
+}
+
+test "what comes before a note has to be a whole row" {
+  row = each(
+    "use",
+    "use 1",
+    "use 1,",
+    "free 0",
+    "alloc 2",
+    "alloc 2 8",
+    "realloc 1",
+    "realloc 1 2 8",
+  )
+  note = each(" # hot", "\t#", "\u{c} #1 2 8 a", " # use 1 b")
+  has_pointers = each(true, false)
+  refusal = first_bad_row("alloc 1 8 a\n{row}", has_pointers)
+  expect refusal?.number == 2
+  expect first_bad_row("alloc 1 8 a\n{row}{note}", has_pointers) == refusal
+}
+
+test "a note that may have swallowed the next row is refused, even on a row that's skipped" {
+  row = each("use 1 a", "free 0 a", "use 99 a")
+  note = each("", " ", " t=7", " use ", " # ")
+  next = each("use 1 b", "use 1,0x2 b # c", "free\t1 b#", "alloc 2 8 b", "realloc 1 0x2 8 b", "\rb")
+  expect first_bad_row("alloc 1 8 a\n{row} #{note}{next}", has_pointers: true)
+    == BadRow { number: 2, mistake: :run_together }
+}
+
+test "a note that only resembles an event is ignored" {
+  note = each(
+    "free 2",
+    "use 2 # hot",
+    "use once only",
+    "used 2 times",
+    "alloc 2 failed",
+    "malloc 2 in f",
+    "realloc 1 2",
+    "free 1,2 b",
+  )
+
+  expect parse("alloc 1 8 a # {note}").lines == ["a"]
+}
+
 fn pick(edit rng: random.Rng, choices: [Text]) -> Text { choices[rng.below(choices.size)] }
 
 fn spelled_address(number: Int, edit rng: random.Rng) -> Text {
@@ -214,7 +282,7 @@ fn spelled(row: model.Row, edit rng: random.Rng) -> Text {
   margins: List<Text> = ["", "", "", " ", "\t", "\r", "\u{c}"]
   var text = pick(edit rng, margins)
   for field in fields { text.add(field + pick(edit rng, [" ", "\t", " \t "])) }
-  text.add(pick(edit rng, [row.line, "my file.c:3", "é", "#", "7", "0x", "free", "reuse 2"]))
+  text.add(pick(edit rng, [row.line, "my file.c:3", "é", "a#", "7", "0x", "free", "reuse 2"]))
   text + pick(edit rng, margins)
 }
 
