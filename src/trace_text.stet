@@ -81,11 +81,7 @@ inline fn Parser.parse_row(edit self, text: [u8]) -> Row? fails Mistake {
   if text.has('\r') { fail :run_together }
   if text.is_empty() or text[0] == '#' { return none }
 
-  (event, note) = cut_note(text)
-  (written, name) = parse_request(event)
-  known_line = @line_ids.get(name)
-  if known_line is none { check_name(name) }
-  if ends_in_event(note) { fail :run_together }
+  (written, name, known_line) = @parse_at_known_line(text) else @parse_with_note(text)
 
   // A line only gets its id from a row that's an event, since ids settle ties between changes.
   request = if edit @memory is some(memory) {
@@ -95,6 +91,27 @@ inline fn Parser.parse_row(edit self, text: [u8]) -> Row? fails Mistake {
   }
 
   Row { number: @rows_read, request, line: known_line else @add_line(name) }
+}
+
+// A shortcut for a row that ends in the name of a known line. Such a name holds no note, so a trace
+// without notes is seldom searched for one.
+inline fn Parser.parse_at_known_line(self, text: [u8]) -> (Request, [u8], LineId?)? {
+  from text
+
+  (request, name) = parse_request(text) catch _ { return none }
+  (request, name, try @line_ids.get(name))
+}
+
+// Returns the request, its line's name, and that line's id if it has one yet.
+fn Parser.parse_with_note(self, text: [u8]) -> (Request, [u8], LineId?) fails Mistake {
+  from text
+
+  (event, note) = cut_note(text)
+  (request, name) = parse_request(event)
+  known_line = @line_ids.get(name)
+  if known_line is none { check_name(name) }
+  if ends_in_event(note) { fail :run_together }
+  (request, name, known_line)
 }
 
 // Returns the row without its note, and the note, which is empty if there's none.
