@@ -105,6 +105,14 @@ test "each byte leads to its own block, is left out, or is refused at its row" (
   })
 }
 
+test "notes change nothing that's read, skipped or left out" (seed: u32) {
+  job = draw_job(seed, _ => {})
+  trace = parse(job.rows.map(row => "{row} # {row.size},7").join("\n"), has_pointers: true)
+  expect text_of(trace, trace.events) == job.events
+  expect trace.lines == parse(job.events).lines
+  expect trace.addresses_left_out == job.left_out
+}
+
 test "the saved trace reads back with the promised peak, with pointers or without" (seed: u32) {
   trace = parse(draw_job(seed, _ => {}).rows.join("\n"), has_pointers: true)
   chosen = plan.choose(trace, each(1, 3, 20))

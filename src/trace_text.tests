@@ -307,6 +307,36 @@ test "a trace is read whole, but is refused wherever two events lose their line 
   }
 }
 
+// Gives most rows a note, of words that can look like part of an event.
+fn with_notes(rows: [Text], seed: u32) -> List<Text> {
+  var rng = random.new(seed)
+  rows.map(row => {
+    if rng.below(4) == 0 { return row }
+    var text = row.trim_end() + pick(edit rng, [" #", "\t#", "\u{c} \t#"])
+    for _ in 0..rng.below(4) {
+      text.add(pick(edit rng, ["t=7", " é", "#", " #", "\t", " use", " re", " alloc 2 x"]))
+    }
+
+    text + pick(edit rng, ["", "", " ", "\r", " free 2", " alloc 2 8"])
+  })
+}
+
+test "notes change nothing that's read" (seed: u32) {
+  rows = spelled_rows(seed)
+  plain = parse(rows.join("\n"))
+  noted = parse(with_notes(rows, seed).join("\n"))
+  expect noted.lines == plain.lines
+  expect samples.text_of(noted, noted.events) == samples.text_of(plain, plain.events)
+}
+
+test "a note never hides an event whose line feed was lost" (seed: u32) {
+  rows = with_notes(spelled_rows(seed), seed)
+  joint = each("", " ", "\r")
+  for number in 1..rows.size {
+    expect first_bad_row(joined_after(rows, number, joint))?.number == number
+  }
+}
+
 test "a lone carriage return is refused on either side of a comment" (seed: u32) {
   rows = spelled_rows(seed).flat_map(row => [row, "# {row.trim()}"])
   expect parse(rows.join("\r\n")).events.size == rows.size / 2

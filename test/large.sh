@@ -37,3 +37,7 @@ sed -n 's/.*Peak: .*(\(.*\) bytes).*/\1/p' report | tr -d , > predicted
 test "$(head -n 1 predicted)" = "$before"
 test "$(tail -n 1 predicted)" = "$after"
 test "$(grep '^use' recorded | cksum)" = "$(grep '^use' rewritten | cksum)"
+
+# A different note on every row changes neither the report nor the saved trace.
+awk '{ print $0 " # t=" NR }' recorded | "$PROGRAM" - --changes 40 --out from_notes | cmp - report
+cmp from_notes rewritten
