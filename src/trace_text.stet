@@ -120,9 +120,19 @@ inline fn cut_note(text: [u8]) -> ([u8], [u8]) {
   (text[..start].trim_end(), text[start..])
 }
 
-inline fn find_note(text: [u8]) -> Int? {
+spec fn is_hash_after_blank(text: [u8], at: Int) -> Bool {
+  0 < at < text.size and text[at] == '#' and text[at - 1] is ' ' | '\t'
+}
+
+fn find_note(text: [u8]) -> Int? {
+  // A note starts at the first `#` that directly follows a blank, and at no other.
+  claim if result is some(start) { is_hash_after_blank(text, start) }
+  claim every at in 0..(result else text.size) { not is_hash_after_blank(text, at) }
+
   var from = 0
   while text[from..].find('#') is some(offset) {
+    invariant every earlier in 0..from { not is_hash_after_blank(text, earlier) }
+
     at = from + offset
     if at > 0 and blanks.has(text[at - 1]) { return at }
     from = at + 1
