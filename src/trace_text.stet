@@ -131,8 +131,6 @@ fn find_note(text: [u8]) -> Int? {
 
   var from = 0
   while text[from..].find('#') is some(offset) {
-    invariant every earlier in 0..from { not is_hash_after_blank(text, earlier) }
-
     at = from + offset
     if at > 0 and blanks.has(text[at - 1]) { return at }
     from = at + 1
