@@ -577,3 +577,39 @@ test "a note doesn't stand in for a line" with scenarios {
     }
   })
 }
+
+test "a line's block that's needed past Where gets a warning" with scenarios {
+  input = """
+    alloc 1 100 a.c:1
+    use 1 a.c:2
+    alloc 2 200 b.c:1
+    use 2 b.c:2
+    free 2 b.c:3
+    free 1 a.c:9
+    alloc 1 100 a.c:1
+    use 1 a.c:2
+    use 1 a.c:8
+    free 1 a.c:9
+    """
+  stdout = """
+    Trace: 10 events, 3 blocks
+    Peak:  300 bytes at event 3, b.c:1
+
+    1. Free earlier at a.c:9
+       Idle:  1 block, 100 bytes in all, for up to 4 events (400 byte-events)
+       Where: just after the last use, such as a.c:2
+       Also:  1 block last used elsewhere, such as a.c:8
+       Gain:  100 bytes
+       Peak:  200 bytes at event 3, b.c:1
+
+    1 change lowers the peak by 100 bytes.
+    No other change would lower it.
+
+    Heap replay         recorded  rewritten
+    Peak of live bytes       300        200
+    Best-fit heap size       320        208
+    Confirmed: the peak is as predicted, and every use finds its block live.
+
+    """
+  with_tool(() => { expect run_command("-", input) == CommandResult { stdout } })
+}
