@@ -257,14 +257,28 @@ fn is_idle_at(rows: [Row], change: Edit, place: Int) -> Bool {
   })
 }
 
+// The rows of a step's blocks, idle or not.
+fn blocks_of(rows: [Row], change: Edit) -> List<Row> {
+  rows_of(rows, change).filter(row => change.kind != "add_free" or end_of(rows, row.block) is none)
+}
+
+// The line of the use that a change would put a block's allocation or free next to.
+fn place_of(rows: [Row], change: Edit, block: Int) -> Text? {
+  at = if change.kind == "allocate_later" { first_use(rows, block) } else { last_use(rows, block) }
+  rows[try at].line
+}
+
+// The place of each of a step's blocks that's used.
+pub fn places_of(rows: [Row], change: Edit) -> List<Text> {
+  blocks_of(rows, change).filter_map(row => place_of(rows, change, row.block))
+}
+
 // The line of the use that borders a change's largest stretch. The oldest block wins a tie.
 pub fn main_use_of(rows: [Row], change: Edit) -> Text? {
   used = rows_of(rows, change)
     .filter(row => block_area(rows, change, row) > 0 and last_use(rows, row.block) is not none)
   block = (try used.min_by(row => (-block_area(rows, change, row), row.block))).block
-  at = if change.kind == "allocate_later" { first_use(rows, block) } else { last_use(rows, block) }
-
-  rows[try at].line
+  place_of(rows, change, block)
 }
 
 pub fn all_edits(rows: [Row]) -> List<Edit> {

@@ -163,3 +163,31 @@ test "each step says how many of its line's blocks it would free twice or leak" 
     expect blocks_to_skip(paragraphs[at + 1]) == model.blocks_harmed_by(rows, choice.change)
   }
 }
+
+// What follows the label in a step's first row that has it.
+fn row_in(step: Str, label: Str) -> Text? {
+  (_, rest) = step.cut_text("   {label}")
+  "{(try rest).cut('\n').0.trim()}"
+}
+
+fn place_in(row: Str) -> Text {
+  "{row.cut_text("such as ").1 else panic("the row names a place")}"
+}
+
+test "each used block of a step has the place that Where names, or Also counts it" (seed: u32) {
+  rows = model.random_rows(seed, each(8, 20, 46))
+  paragraphs = report_on(model.text_of(rows)).split_text("\n\n").list()
+  for at, choice in model.greedy(rows, 5) {
+    step = paragraphs[at + 1]
+    places = model.places_of(rows, choice.change)
+    named = row_in(step, "Where:").map(row => place_in(row))
+    expect (named is none) == places.is_empty()
+    expect named is none or places.any(place => place == named)
+
+    others = places.filter(place => place != named)
+    expect (row_in(step, "Also:") is none) == others.is_empty()
+    if row_in(step, "Also:") is some(also) {
+      expect also.starts_with("{others.size} block") and others.has(place_in(also))
+    }
+  }
+}
