@@ -15,6 +15,7 @@
 9. The saved trace reads back with exactly the promised peak, without `--pointers`, and with it if it was used.
 10. With `--pointers`, a use of any byte of a live block is never left out or given to another block.
 11. Any report or saved trace that I get is the one that I'd get with the notes taken off.
+12. If a step has no `Also:` row, all of its blocks that are used have the place that `Where:` names.
 
 ## Other rules
 - Time is counted in events, so an area is in bytes times events.

@@ -24,9 +24,6 @@ pub data Totals {
 
   // The line's other blocks that the change would free twice or leak, if it were made for them too.
   skipped_blocks: Int = 0,
-
-  // The use that borders the stretch with the largest area, which shows where the line should go.
-  main_use: Time? = none,
 }
 
 pub data Group { change: Change, totals: Totals, savings: Profile }
@@ -105,12 +102,27 @@ pub fn all_changes(trace: Trace) -> List<Change> {
   })
 }
 
-type Tally {
-  change: Change,
-  totals: Totals = Totals {},
-  savings: Builder = Builder(),
-  main_area: i128 = 0,
+// Returns whether each of `all_changes` is one of these.
+pub fn mark_changes(trace: Trace, changes: [Change]) -> List<Bool> {
+  claim are_marks_of(result, trace, changes)
+
+  var is_made = List.filled(all_changes(trace).size, false)
+  for at, change in changes {
+    invariant are_marks_of(is_made, trace, changes[..at])
+
+    is_made[change.index()] = true
+  }
+
+  is_made
 }
+
+pub spec fn are_marks_of(marks: [Bool], trace: Trace, changes: [Change]) -> Bool {
+  marks.size == trace.lines.size * Kind.all.size and every change: Change {
+    if change.index() < marks.size { marks[change.index()] == changes.has(change) }
+  }
+}
+
+type Tally { change: Change, totals: Totals = Totals {}, savings: Builder = Builder() }
 
 fn Tally.add(edit self, block: Block, stretch: Span) {
   proved require stretch.from <= stretch.until
@@ -120,13 +132,8 @@ fn Tally.add(edit self, block: Block, stretch: Span) {
   @totals.unused_blocks += Int(block.uses is none)
   @totals.bytes += block.size
   @totals.longest = max(@totals.longest, length)
-  area = i128(block.size) * length
-  @totals.area += area
+  @totals.area += i128(block.size) * length
   @savings.add(stretch, block.size)
-  if area > @main_area and block.uses is some(uses) {
-    @main_area = area
-    @totals.main_use = if @change.kind is :allocate_later { uses.first } else { uses.last }
-  }
 }
 
 pub spec fn largest_first(groups: [Group]) -> Bool {

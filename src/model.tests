@@ -275,8 +275,7 @@ pub fn places_of(rows: [Row], change: Edit) -> List<Text> {
 
 // The line of the use that borders a change's largest stretch. The oldest block wins a tie.
 pub fn main_use_of(rows: [Row], change: Edit) -> Text? {
-  used = rows_of(rows, change)
-    .filter(row => block_area(rows, change, row) > 0 and last_use(rows, row.block) is not none)
+  used = blocks_of(rows, change).filter(row => last_use(rows, row.block) is not none)
   block = (try used.min_by(row => (-block_area(rows, change, row), row.block))).block
   place_of(rows, change, block)
 }

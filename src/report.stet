@@ -1,6 +1,7 @@
 // The report, as text for a person to read.
 import printf
 import unicode
+import ./advice { Advice }
 import ./confirm { Outcome }
 import ./curve { Peak }
 import ./idle { Kind }
@@ -15,10 +16,14 @@ pub fn describe(trace: Trace, plan: Plan, outcome: Outcome) -> Text {
 
   text.add("\nPeak:  {describe_peak(trace, plan.start)}\n\n")
 
+  advice_by_step = advice.for_steps(trace, plan)
   var previous = plan.start
   for at, step in plan.steps {
-    text.add("{at + 1}. {advice(step.change.kind)} {line_name(trace, step.change.line)}\n")
-    for detail in step_details(trace, step, previous) { text.add("   {detail}\n") }
+    text.add("{at + 1}. {heading(step.change.kind)} {line_name(trace, step.change.line)}\n")
+    for detail in step_details(trace, step, advice_by_step[at], previous) {
+      text.add("   {detail}\n")
+    }
+
     text.add("\n")
     previous = step.peak
   }
@@ -27,13 +32,13 @@ pub fn describe(trace: Trace, plan: Plan, outcome: Outcome) -> Text {
   text
 }
 
-table advice(kind: Kind) -> Str {
+table heading(kind: Kind) -> Str {
   :allocate_later => "Allocate later at"
   :free_earlier   => "Free earlier at"
   :add_free       => "Add a free for the blocks from"
 }
 
-fn step_details(trace: Trace, step: Step, previous: Peak) -> List<Text> {
+fn step_details(trace: Trace, step: Step, advice: Advice, previous: Peak) -> List<Text> {
   totals = step.totals
   var details: List<Text> = [
     "Idle:  {totals.blocks.with_noun("block")}, {short_size(totals.bytes)} in all, "
@@ -41,9 +46,19 @@ fn step_details(trace: Trace, step: Step, previous: Peak) -> List<Text> {
       + "({totals.area.text().with_commas()} byte-events)",
   ]
 
-  if totals.main_use is some(time) {
-    side = if step.change.kind is :allocate_later { "before the first" } else { "after the last" }
-    details.push("Where: just {side} use, such as {line_name(trace, trace.line_at(time))}")
+  (side, end) = if step.change.kind is :allocate_later {
+    ("before", "first")
+  } else {
+    ("after", "last")
+  }
+
+  if advice.place is some(line) {
+    details.push("Where: just {side} the {end} use, such as {line_name(trace, line)}")
+  }
+
+  if advice.other_place is some(line) {
+    others = advice.elsewhere.with_noun("block")
+    details.push("Also:  {others} {end} used elsewhere, such as {line_name(trace, line)}")
   }
 
   if totals.unused_blocks > 0 {

@@ -191,3 +191,26 @@ test "each used block of a step has the place that Where names, or Also counts i
     }
   }
 }
+
+test "a block with no size can be used elsewhere too, but a realloc's old block doesn't count" {
+  text = """
+    alloc 1 8 a
+    use 1 u
+    alloc 2 9 b
+    use 2 u
+    free 2 g
+    free 1 f
+    alloc 1 0 a
+    use 1 empty
+    free 1 f
+    alloc 1 1 a
+    realloc 1 1 1 f
+    """
+  expect report_on(text).contains(
+    """
+         Where: just after the last use, such as u
+         Also:  1 block last used elsewhere, such as empty
+         Gain:  8 bytes
+      """.trim_start()
+  )
+}

@@ -41,15 +41,7 @@ spec fn are_moves_of(moves: [Moves], trace: Trace, changes: [Change]) -> Bool {
 fn find_moves(trace: Trace, changes: [Change]) -> List<Moves> {
   claim are_moves_of(result, trace, changes)
 
-  var is_made = List.filled(idle.all_changes(trace).size, false)
-  for at, change in changes {
-    invariant every other: Change {
-      if other.index() < is_made.size { is_made[other.index()] == changes[..at].has(other) }
-    }
-
-    is_made[change.index()] = true
-  }
-
+  is_made = idle.mark_changes(trace, changes)
   trace.blocks.map(
     block => moves_if(
       block,

@@ -144,6 +144,8 @@ pub fn Trace.end(self) -> Time { Time(@events.size) }
 
 pub fn Trace.line_at(self, time: Time) -> LineId { @events[time].line }
 
+pub fn Trace.is_realloc_at(self, time: Time) -> Bool { @events[time].action is :realloc(_) }
+
 // Whether a realloc keeps its address, so that only the larger of its blocks counts at that event.
 pub fn Trace.is_in_place(self, realloc: Realloc) -> Bool {
   @blocks[realloc.ended].address == @blocks[realloc.started].address
