@@ -613,3 +613,40 @@ test "a line's block that's needed past Where gets a warning" with scenarios {
     """
   with_tool(() => { expect run_command("-", input) == CommandResult { stdout } })
 }
+
+test "Where names a place that gains something" with scenarios {
+  input = """
+    alloc 1 100 a.c:1
+    use 1 a.c:2
+    alloc 2 900 b.c:1
+    use 2 b.c:2
+    free 2 b.c:3
+    free 1 f.c:9
+    alloc 3 500 c.c:1
+    use 3 c.c:2
+    alloc 4 1 d.c:1
+    free 4 d.c:2
+    free 3 f.c:9
+    """
+  stdout = """
+    Trace: 11 events, 4 blocks
+    Peak:  1,000 bytes at event 3, b.c:1
+
+    1. Free earlier at f.c:9
+       Idle:  2 blocks, 600 bytes in all, for up to 4 events (1,900 byte-events)
+       Where: just after the last use, such as a.c:2
+       Also:  1 block last used elsewhere, such as c.c:2
+       Gain:  100 bytes
+       Peak:  900 bytes at event 3, b.c:1
+
+    1 change lowers the peak by 100 bytes.
+    No other change would lower it.
+
+    Heap replay         recorded  rewritten
+    Peak of live bytes     1,000        900
+    Best-fit heap size     1,024        912
+    Confirmed: the peak is as predicted, and every use finds its block live.
+
+    """
+  with_tool(() => { expect run_command("-", input) == CommandResult { stdout } })
+}
