@@ -247,14 +247,19 @@ fn area_of(rows: [Row], change: Edit) -> Int {
   rows_of(rows, change).sum(row => block_area(rows, change, row))
 }
 
-// Whether a change would end a stretch that has at least one byte idle at this recorded event.
+// Whether a change would end a stretch of this row's block that has at least one byte idle at this
+// recorded event.
+fn saves_at(rows: [Row], change: Edit, row: Row, place: Int) -> Bool {
+  allocated = start_of(rows, row.block)
+  end = end_of(rows, row.block) else rows.size
+  side = if change.kind == "allocate_later" { rows[..place + 1] } else { rows[place..] }
+  block_area(rows, change, row) > 0
+    and allocated <= place <= end
+    and first_use(side, row.block) is none
+}
+
 fn is_idle_at(rows: [Row], change: Edit, place: Int) -> Bool {
-  rows_of(rows, change).filter(row => block_area(rows, change, row) > 0).any(row => {
-    allocated = start_of(rows, row.block)
-    end = end_of(rows, row.block) else rows.size
-    side = if change.kind == "allocate_later" { rows[..place + 1] } else { rows[place..] }
-    allocated <= place <= end and first_use(side, row.block) is none
-  })
+  rows_of(rows, change).any(row => saves_at(rows, change, row, place))
 }
 
 // The rows of a step's blocks, idle or not.
@@ -273,11 +278,11 @@ pub fn places_of(rows: [Row], change: Edit) -> List<Text> {
   blocks_of(rows, change).filter_map(row => place_of(rows, change, row.block))
 }
 
-// The line of the use that borders a change's largest stretch. The oldest block wins a tie.
-pub fn main_use_of(rows: [Row], change: Edit) -> Text? {
-  used = blocks_of(rows, change).filter(row => last_use(rows, row.block) is not none)
-  block = (try used.min_by(row => (-block_area(rows, change, row), row.block))).block
-  place_of(rows, change, block)
+// The same places, with the best block's first, if the peak before the step is at this event.
+pub fn ranked_places(rows: [Row], change: Edit, peak: Int) -> List<Text> {
+  blocks_of(rows, change)
+    .sorted_by(row => (not saves_at(rows, change, row, peak), -row.size, start_of(rows, row.block)))
+    .filter_map(row => place_of(rows, change, row.block))
 }
 
 pub fn all_edits(rows: [Row]) -> List<Edit> {

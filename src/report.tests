@@ -122,29 +122,36 @@ fn plain_peak_row(rows: [model.Row], bytes: Int, place: Int) -> Text {
 }
 
 test "the report gives the model's changes, places, gains and peaks" (seed: u32) {
-  rows = model.random_rows(seed, Int(seed % 47))
-  var peak = model.peak_of(rows)
-  var expected: List<Text> = [plain_peak_row(rows, peak, model.place_of_peak(rows, rows, []))]
+  rows = model.random_rows(seed, each(Int(seed % 47), 46))
+  var peak = model.peak_of(rows), place = model.place_of_peak(rows, rows, [])
+  var expected: List<Text> = [plain_peak_row(rows, peak, place)]
   for at, choice in model.greedy(rows, 5) {
-    (heading, side) = match choice.change.kind[..] {
-      "allocate_later" => ("Allocate later at", "before the first")
-      "free_earlier" => ("Free earlier at", "after the last")
-      else => ("Add a free for the blocks from", "after the last")
+    (heading, side, end) = match choice.change.kind[..] {
+      "allocate_later" => ("Allocate later at", "before", "first")
+      "free_earlier" => ("Free earlier at", "after", "last")
+      else => ("Add a free for the blocks from", "after", "last")
     }
 
     expected.push("{at + 1}. {heading} {choice.change.line}")
-    if model.main_use_of(rows, choice.change) is some(line) {
-      expected.push("Where: just {side} use, such as {line}")
+    places = model.ranked_places(rows, choice.change, place)
+    if places.first() is some(best) {
+      expected.push("Where: just {side} the {end} use, such as {best}")
+      others = places.filter(line => line != best)
+      if others.first() is some(next) {
+        expected.push(
+          "Also:  {others.size.with_noun("block")} {end} used elsewhere, such as {next}"
+        )
+      }
     }
 
     gain = peak - choice.peak
     expected.push("Gain:  {if gain > 0 { gain.with_noun("byte") } else { "none yet" }}")
     expected.push(plain_peak_row(rows, choice.peak, choice.place))
-    peak = choice.peak
+    (peak, place) = (choice.peak, choice.place)
   }
 
   shown = report_on(model.text_of(rows)).lines().map(row => row.trim()).filter(row => {
-    row.get(1) == '.' or ["Peak:", "Where:", "Gain:"].any(label => row.starts_with(label))
+    row.get(1) == '.' or ["Peak:", "Where:", "Also:", "Gain:"].any(label => row.starts_with(label))
   })
 
   expect shown.join("\n") == expected.join("\n")
