@@ -3,7 +3,6 @@
 // Whoever moves a line moves it for all its blocks, so this looks at those that aren't idle too.
 import ./idle { Change, Kind }
 import ./plan { Plan }
-import ./profile { Span }
 import ./trace { Block, BlockId, LineId, Time, Trace }
 
 // A block's place is the line of the use that its allocation or free would go next to.
@@ -17,7 +16,10 @@ pub data Advice {
 pub fn for_steps(trace: Trace, plan: Plan) -> List<Advice> {
   is_made = idle.mark_changes(trace, plan.steps.map(step => step.change))
   blocks = blocks_by_change(trace, is_made)
-  plan.steps.map(step => for_step(trace, step.change.kind, blocks[step.change.index()]))
+  List.filled_by(plan.steps.size, at => {
+    change = plan.steps[at].change
+    for_step(trace, change.kind, blocks[change.index()], plan.peak_before(at).time)
+  })
 }
 
 // Lists the blocks of each change that's made, at its index. One pass serves all of a plan's steps.
@@ -39,30 +41,30 @@ fn blocks_by_change(trace: Trace, is_made: [Bool]) -> List<List<BlockId>> {
   lists
 }
 
-fn for_step(trace: Trace, kind: Kind, blocks: [BlockId]) -> Advice {
+fn for_step(trace: Trace, kind: Kind, blocks: [BlockId], peak: Time) -> Advice {
   used = blocks.filter(id => trace.blocks[id].uses is not none)
-  place = best_place(trace, kind, used)
+  place = best_place(trace, kind, used, peak)
   others = used.filter(id => place_of(trace, kind, trace.blocks[id]) != place)
-  Advice { place, elsewhere: others.size, other_place: best_place(trace, kind, others) }
+  Advice { place, elsewhere: others.size, other_place: best_place(trace, kind, others, peak) }
 }
 
-// The best block is the one with the largest idle area, and then the one allocated first.
-fn best_place(trace: Trace, kind: Kind, blocks: [BlockId]) -> LineId? {
-  best = try blocks.min_by(id => -idle_area(trace.blocks[id], kind, trace.end()))
+// Blocks that save something at the peak come first, then larger ones, and then older ones.
+fn best_place(trace: Trace, kind: Kind, blocks: [BlockId], peak: Time) -> LineId? {
+  best = try blocks.min_by(id => {
+    block = trace.blocks[id]
+    (not saves_at(trace, kind, block, peak), -block.size, block.allocated)
+  })
+
   place_of(trace, kind, trace.blocks[best])
 }
 
-fn idle_area(block: Block, kind: Kind, end: Time) -> i128 {
-  stretch = stretch_ended_by(kind, block, end) else return 0
-  i128(block.size) * Int(stretch.until - stretch.from)
-}
-
-fn stretch_ended_by(kind: Kind, block: Block, end: Time) -> Span? {
-  if kind is :allocate_later {
-    idle.stretch_before(block, end)
-  } else {
-    idle.stretch_after(block, end)
+fn saves_at(trace: Trace, kind: Kind, block: Block, time: Time) -> Bool {
+  stretch = match kind {
+    :allocate_later => idle.stretch_before(block, trace.end())
+    :free_earlier | :add_free => idle.stretch_after(block, trace.end())
   }
+
+  block.size > 0 and stretch is some(span) and span.from <= time < span.until
 }
 
 fn place_of(trace: Trace, kind: Kind, block: Block) -> LineId? {

@@ -20,6 +20,10 @@ pub data Plan {
 
 pub fn Plan.final_peak(self) -> Peak { @steps.last()?.peak else @start }
 
+pub fn Plan.peak_before(self, step: Int) -> Peak {
+  if step == 0 { @start } else { @steps[step - 1].peak }
+}
+
 pub spec fn changes_in(steps: [Step]) -> [Change] { steps.map(step => step.change) }
 
 // Whether this is the peak with these changes, at the first time that the curve reaches it.

@@ -17,15 +17,13 @@ pub fn describe(trace: Trace, plan: Plan, outcome: Outcome) -> Text {
   text.add("\nPeak:  {describe_peak(trace, plan.start)}\n\n")
 
   advice_by_step = advice.for_steps(trace, plan)
-  var previous = plan.start
   for at, step in plan.steps {
     text.add("{at + 1}. {heading(step.change.kind)} {line_name(trace, step.change.line)}\n")
-    for detail in step_details(trace, step, advice_by_step[at], previous) {
+    for detail in step_details(trace, step, advice_by_step[at], plan.peak_before(at)) {
       text.add("   {detail}\n")
     }
 
     text.add("\n")
-    previous = step.peak
   }
 
   text.add("{conclusion(plan)}\n\n{describe_replays(outcome)}")

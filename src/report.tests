@@ -221,3 +221,22 @@ test "a block with no size can be used elsewhere too, but a realloc's old block 
       """.trim_start()
   )
 }
+
+test "an empty block saves nothing at the peak, so a larger one that isn't idle comes first" {
+  text = """
+    alloc 1 8 a
+    use 1 saves
+    alloc 2 0 a
+    use 2 empty
+    alloc 3 90 b
+    use 3 u
+    free 3 g
+    free 2 f
+    free 1 f
+    alloc 1 50 a
+    use 1 tight
+    free 1 f
+    """
+  expect report_on(text)
+    .contains("such as saves\n   Also:  2 blocks last used elsewhere, such as tight\n")
+}
