@@ -285,6 +285,16 @@ pub fn ranked_places(rows: [Row], change: Edit, peak: Int) -> List<Text> {
     .filter_map(row => place_of(rows, change, row.block))
 }
 
+pub type Fate = never_allocated | freed | leaked
+
+// What becomes of each of a step's unused blocks in the saved trace.
+pub fn fates_of_unused(rows: [Row], change: Edit, saved: [Row]) -> List<Fate> {
+  blocks_of(rows, change).filter(row => last_use(rows, row.block) is none).map(row => {
+    if not saved.any(other => other.block == row.block) { return Fate.never_allocated }
+    if end_of(saved, row.block) is none { Fate.leaked } else { Fate.freed }
+  })
+}
+
 pub fn all_edits(rows: [Row]) -> List<Edit> {
   var edits = List<Edit>()
   for row in rows {

@@ -240,3 +240,33 @@ test "an empty block saves nothing at the peak, so a larger one that isn't idle 
   expect report_on(text)
     .contains("such as saves\n   Also:  2 blocks last used elsewhere, such as tight\n")
 }
+
+// The number in the row of a step that ends in these words, or 0 if it has none.
+fn count_in(step: Str, ending: Str) -> Int {
+  row = step.lines().first_where(row => row.ends_with(ending)) else return 0
+  count = row.words().get(1)?.to_int() else panic("a number follows the label")
+  expect count > 0
+  count
+}
+
+test "what a step says of its unused blocks is true of the saved trace" (seed: u32) {
+  rows = model.random_rows(seed, each(8, 20, 46))
+  limit = each(2, 20)
+  paragraphs = report_on(model.text_of(rows), limit).split_text("\n\n").list()
+  changes = model.greedy(rows, limit).map(choice => choice.change)
+  saved = model.apply(rows, changes)
+  for at, change in changes {
+    step = paragraphs[at + 1]
+    fates = model.fates_of_unused(rows, change, saved)
+    gone = fates.count(fate => fate is :never_allocated)
+    freed = fates.count(fate => fate is :freed)
+    dropped = count_in(step, "would never be allocated")
+    to_free = count_in(step, "still has to free")
+    not_to_free = count_in(step, "must not free")
+    expect (dropped, to_free, not_to_free) == match change.kind[..] {
+      "allocate_later" => (gone, 0, 0)
+      "free_earlier" => (0, freed, gone)
+      else => (0, 0, 0)
+    }
+  }
+}
