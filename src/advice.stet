@@ -10,7 +10,11 @@ pub data Advice {
   place: LineId?,        // that of the best block that's used
   elsewhere: Int,        // how many blocks have another place
   other_place: LineId?,  // that of the best of those
+  unused: Unused,
 }
+
+// How many of a step's blocks are never used, by what becomes of them.
+pub data Unused { dropped: Int = 0, still_to_free: Int = 0, dropped_by_another: Int = 0 }
 
 // Returns the advice for each of a plan's steps.
 pub fn for_steps(trace: Trace, plan: Plan) -> List<Advice> {
@@ -18,7 +22,7 @@ pub fn for_steps(trace: Trace, plan: Plan) -> List<Advice> {
   blocks = blocks_by_change(trace, is_made)
   List.filled_by(plan.steps.size, at => {
     change = plan.steps[at].change
-    for_step(trace, change.kind, blocks[change.index()], plan.peak_before(at).time)
+    for_step(trace, is_made, change.kind, blocks[change.index()], plan.peak_before(at).time)
   })
 }
 
@@ -41,11 +45,28 @@ fn blocks_by_change(trace: Trace, is_made: [Bool]) -> List<List<BlockId>> {
   lists
 }
 
-fn for_step(trace: Trace, kind: Kind, blocks: [BlockId], peak: Time) -> Advice {
+fn for_step(trace: Trace, is_made: [Bool], kind: Kind, blocks: [BlockId], peak: Time) -> Advice {
   used = blocks.filter(id => trace.blocks[id].uses is not none)
   place = best_place(trace, kind, used, peak)
   others = used.filter(id => place_of(trace, kind, trace.blocks[id]) != place)
-  Advice { place, elsewhere: others.size, other_place: best_place(trace, kind, others, peak) }
+  Advice {
+    place,
+    elsewhere: others.size,
+    other_place: best_place(trace, kind, others, peak),
+    unused: count_unused(trace, is_made, kind, blocks),
+  }
+}
+
+fn count_unused(trace: Trace, is_made: [Bool], kind: Kind, blocks: [BlockId]) -> Unused {
+  unused = blocks.filter(id => trace.blocks[id].uses is none)
+  match kind {
+    :allocate_later => Unused { dropped: unused.size }
+    :free_earlier => {
+      gone = unused.count(id => is_made[idle.change_before(trace, trace.blocks[id]).index()])
+      Unused { still_to_free: unused.size - gone, dropped_by_another: gone }
+    }
+    :add_free => Unused {}
+  }
 }
 
 // Blocks that save something at the peak come first, then larger ones, and then older ones.

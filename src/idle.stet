@@ -4,7 +4,9 @@
 // A block is held from the event that allocates it through the one that frees it, or through the
 // trace's end. Its idle stretches lie on either side of its uses and never overlap, so what one
 // change saves doesn't depend on which others are made.
-import ./meaning { area_saved, bytes_saved, idle_length, longest_idle, must_skip, size_saved }
+import ./meaning {
+  area_saved, bytes_saved, idle_length, is_already_freed, longest_idle, size_saved,
+}
 import ./profile { Builder, Profile, Span, bytes_in }
 import ./trace { Block, BlockId, LineId, Time, Trace, is_use_of }
 
@@ -17,13 +19,12 @@ pub data Change { line: LineId, kind: Kind }
 
 pub data Totals {
   blocks: Int = 0,
-  unused_blocks: Int = 0,
   bytes: Int = 0,
   longest: Int = 0,  // in events
   area: i128 = 0,    // in bytes times events
 
-  // The line's other blocks that the change would free twice or leak, if it were made for them too.
-  skipped_blocks: Int = 0,
+  // The line's other blocks that an added free would free twice.
+  already_freed: Int = 0,
 }
 
 pub data Group { change: Change, totals: Totals, savings: Profile }
@@ -32,12 +33,10 @@ pub data Group { change: Change, totals: Totals, savings: Profile }
 pub spec fn are_totals_of(totals: Totals, trace: Trace, change: Change, blocks: [Block]) -> Bool {
   totals.area == area_saved(trace, change, blocks)
     and totals.blocks == blocks.count(block => idle_length(trace, change, block) > 0)
-    and totals.unused_blocks
-      == blocks.count(block => idle_length(trace, change, block) > 0 and block.uses is none)
     and totals.bytes
       == blocks.sum(block => if idle_length(trace, change, block) > 0 { block.size } else { 0 })
     and totals.longest == longest_idle(trace, change, blocks)
-    and totals.skipped_blocks == blocks.count(block => must_skip(trace, change, block))
+    and totals.already_freed == blocks.count(block => is_already_freed(trace, change, block))
 }
 
 // Whether a group's totals and savings are those of the trace's blocks.
@@ -129,7 +128,6 @@ fn Tally.add(edit self, block: Block, stretch: Span) {
 
   length = Int(stretch.until - stretch.from)
   @totals.blocks += 1
-  @totals.unused_blocks += Int(block.uses is none)
   @totals.bytes += block.size
   @totals.longest = max(@totals.longest, length)
   @totals.area += i128(block.size) * length
@@ -181,12 +179,9 @@ fn tally_stretches(trace: Trace) -> List<Tally> {
       tallies[change_after(trace, block).index()].add(block, stretch)
     }
 
-    // A block that's freed needs no other free, and with no use, its free has nowhere to move to.
-    if block.freed is none { continue }
-    add_free = Change { line: trace.line_at(block.allocated), kind: :add_free }
-    tallies[add_free.index()].totals.skipped_blocks += 1
-    if block.uses is none {
-      tallies[change_after(trace, block).index()].totals.skipped_blocks += 1
+    if block.freed is not none {
+      add_free = Change { line: trace.line_at(block.allocated), kind: :add_free }
+      tallies[add_free.index()].totals.already_freed += 1
     }
   }
 

@@ -76,5 +76,5 @@ test "a line's stretches are added up, even past 64 bits" {
   size = 1 << 61
   trace = parse("alloc 1 {size} a\nalloc 2 {size} a\nuse 1 u\nuse 1 u\nuse 1 u")
   expect find_groups(trace).map(group => group.totals)
-    == [Totals { blocks: 2, unused_blocks: 1, bytes: 2 * size, longest: 5, area: i128(size) * 7 }]
+    == [Totals { blocks: 2, bytes: 2 * size, longest: 5, area: i128(size) * 7 }]
 }

@@ -172,11 +172,9 @@ pub spec fn idle_length(trace: Trace, change: Change, block: Block) -> Int {
   0
 }
 
-// Whether a block belongs to a change's line, but has a free that the change must leave as it is.
-pub spec fn must_skip(trace: Trace, change: Change, block: Block) -> Bool {
-  if block.freed is none { return false }
-  change == change_at(trace, block.allocated, :add_free)
-    or (change == free_change(trace, block) and block.uses is none)
+// Whether a change adds a free to a block's line, though the block has one.
+pub spec fn is_already_freed(trace: Trace, change: Change, block: Block) -> Bool {
+  block.freed is not none and change == change_at(trace, block.allocated, :add_free)
 }
 
 // A block's size if it's idle at a time and the change would end that, and otherwise 0.

@@ -212,8 +212,8 @@ pub fn apply(rows: [Row], changes: [Edit]) -> List<Row> {
 }
 
 // How many blocks would be freed twice, or leak, if a change's heading were followed for every
-// block of its line.
-pub fn blocks_harmed_by(rows: [Row], change: Edit) -> Int {
+// block of its line. One that the saved trace never allocates can't leak.
+pub fn blocks_harmed_by(rows: [Row], change: Edit, saved: [Row]) -> Int {
   rows_of(rows, change).count(row => {
     recorded_frees = Int(end_of(rows, row.block) is not none)
     frees = match change.kind[..] {
@@ -222,7 +222,7 @@ pub fn blocks_harmed_by(rows: [Row], change: Edit) -> Int {
       else => recorded_frees
     }
 
-    frees > 1 or frees < recorded_frees
+    frees > 1 or (frees < recorded_frees and saved.any(other => other.block == row.block))
   })
 }
 

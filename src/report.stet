@@ -59,19 +59,20 @@ fn step_details(trace: Trace, step: Step, advice: Advice, previous: Peak) -> Lis
     details.push("Also:  {others} {end} used elsewhere, such as {line_name(trace, line)}")
   }
 
-  if totals.unused_blocks > 0 {
-    unused = totals.unused_blocks.with_noun("block")
-    details.push("Check: {unused} with no recorded use would never be allocated")
-  }
+  unused = advice.unused
+  counts = [
+    ("Check:", unused.dropped, "with no recorded use would never be allocated"),
+    ("Skip: ", totals.already_freed, "that the program already frees"),
+    ("Skip: ", unused.still_to_free, "with no recorded use, which this line still has to free"),
+    (
+      "Skip: ",
+      unused.dropped_by_another,
+      "that another step drops, which this line then must not free",
+    ),
+  ]
 
-  if totals.skipped_blocks > 0 {
-    which = if step.change.kind is :add_free {
-      "that the program already frees"
-    } else {
-      "with no recorded use, which this line still has to free"
-    }
-
-    details.push("Skip:  {totals.skipped_blocks.with_noun("block")} {which}")
+  for (label, count, which) in counts {
+    if count > 0 { details.push("{label} {count.with_noun("block")} {which}") }
   }
 
   gain = previous.bytes - step.peak.bytes

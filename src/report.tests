@@ -157,17 +157,23 @@ test "the report gives the model's changes, places, gains and peaks" (seed: u32)
   expect shown.join("\n") == expected.join("\n")
 }
 
-// The number in a step's "Skip" row, or 0 if it has none.
-fn blocks_to_skip(step: Str) -> Int {
-  (_, some(rest)) = step.cut_text("Skip:  ") else return 0
-  rest.cut(' ').0.to_int() else panic("the row starts with a number")
+// The number in the row of a step that ends in these words, or 0 if it has none.
+fn count_in(step: Str, ending: Str) -> Int {
+  row = step.lines().first_where(row => row.ends_with(ending)) else return 0
+  count = row.words().get(1)?.to_int() else panic("a number follows the label")
+  expect count > 0
+  count
 }
 
 test "each step says how many of its line's blocks it would free twice or leak" (seed: u32) {
   rows = model.random_rows(seed, Int(seed % 47))
   paragraphs = report_on(model.text_of(rows)).split_text("\n\n").list()
-  for at, choice in model.greedy(rows, 5) {
-    expect blocks_to_skip(paragraphs[at + 1]) == model.blocks_harmed_by(rows, choice.change)
+  changes = model.greedy(rows, 5).map(choice => choice.change)
+  saved = model.apply(rows, changes)
+  for at, change in changes {
+    step = paragraphs[at + 1]
+    expect count_in(step, "already frees") + count_in(step, "still has to free")
+      == model.blocks_harmed_by(rows, change, saved)
   }
 }
 
@@ -239,14 +245,6 @@ test "an empty block saves nothing at the peak, so a larger one that isn't idle 
     """
   expect report_on(text)
     .contains("such as saves\n   Also:  2 blocks last used elsewhere, such as tight\n")
-}
-
-// The number in the row of a step that ends in these words, or 0 if it has none.
-fn count_in(step: Str, ending: Str) -> Int {
-  row = step.lines().first_where(row => row.ends_with(ending)) else return 0
-  count = row.words().get(1)?.to_int() else panic("a number follows the label")
-  expect count > 0
-  count
 }
 
 test "what a step says of its unused blocks is true of the saved trace" (seed: u32) {
