@@ -746,3 +746,36 @@ test "a block that a later step drops isn't to be freed, though another still is
     expect run_command("- -n 2", input) == CommandResult { stdout }
   })
 }
+
+test "an added free says which blocks it passes over" with scenarios {
+  input = """
+    alloc 1 100 a.c:1
+    use 1 a.c:2
+    alloc 3 10 a.c:1
+    alloc 2 200 b.c:1
+    use 2 b.c:2
+    """
+  stdout = """
+    Trace: 5 events, 3 blocks
+    Peak:  310 bytes at event 4, b.c:1
+
+    1. Add a free for the blocks from a.c:1
+       Idle:  1 block, 100 bytes in all, for up to 4 events (400 byte-events)
+       Where: just after the last use, such as a.c:2
+       Skip:  1 block with no recorded use for a free to follow
+       Gain:  100 bytes
+       Peak:  210 bytes at event 4, b.c:1
+
+    1 change lowers the peak by 100 bytes.
+    More changes could bring it down to 200 bytes.
+
+    Heap replay         recorded  rewritten
+    Peak of live bytes       310        210
+    Best-fit heap size       336        224
+    Confirmed: the peak is as predicted, and every use finds its block live.
+
+    """
+  with_tool(() => {
+    expect run_command("- -n 1", input) == CommandResult { stdout }
+  })
+}
