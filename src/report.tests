@@ -247,7 +247,7 @@ test "an empty block saves nothing at the peak, so a larger one that isn't idle 
     .contains("such as saves\n   Also:  2 blocks last used elsewhere, such as tight\n")
 }
 
-test "what a step says of its unused blocks is true of the saved trace" (seed: u32) {
+test "each unused block of a step is in one row, which is true of the saved trace" (seed: u32) {
   rows = model.random_rows(seed, each(8, 20, 46))
   limit = each(2, 20)
   paragraphs = report_on(model.text_of(rows), limit).split_text("\n\n").list()
@@ -261,10 +261,12 @@ test "what a step says of its unused blocks is true of the saved trace" (seed: u
     dropped = count_in(step, "would never be allocated")
     to_free = count_in(step, "still has to free")
     not_to_free = count_in(step, "must not free")
-    expect (dropped, to_free, not_to_free) == match change.kind[..] {
-      "allocate_later" => (gone, 0, 0)
-      "free_earlier" => (0, freed, gone)
-      else => (0, 0, 0)
+    passed_over = count_in(step, "for a free to follow")
+    expect dropped + to_free + not_to_free + passed_over == fates.size
+    expect (dropped, to_free, not_to_free, passed_over) == match change.kind[..] {
+      "allocate_later" => (gone, 0, 0, 0)
+      "free_earlier" => (0, freed, gone, 0)
+      else => (0, 0, 0, fates.size - freed)
     }
   }
 }
