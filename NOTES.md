@@ -16,12 +16,13 @@
 10. With `--pointers`, a use of any byte of a live block is never left out or given to another block.
 11. Any report or saved trace that I get is the one that I'd get with the notes taken off.
 12. If a step has no `Also:` row, all of its blocks that are used have the place that `Where:` names.
+13. Each of a step's blocks that's never used is counted in exactly one of its `Check:` or `Skip:` rows, and that row is true of the saved trace.
 
 ## Other rules
 - Time is counted in events, so an area is in bytes times events.
 - A realloc is the last use of its old block and the first of its new one, so neither is ever unused. It never moves, even if its line also has allocations or frees that do, and no `Skip:` row counts it for those. Its old block counts as one that the program frees.
 - A block that's never used is idle all its life, and belongs to the line that allocates it: allocated on first use, it's never allocated at all. The report says how many such blocks a change drops, since the trace may just have missed their uses. Freeing earlier leaves its free where it is, unless another step of the report drops it, and the report says which.
-- A block that's never freed has no freeing line, so the change is to add a free, and is listed under the line that allocates it, which may be a realloc's. If the program does free some of that line's blocks, the report says how many to skip.
+- A block that's never freed has no freeing line, so the change is to add a free, and is listed under the line that allocates it, which may be a realloc's. If the program does free some of that line's blocks, the report says how many to skip, even if another step drops them.
 - A trace that's cut short is read as a whole run, with no warning. So the advice may be to free or drop a block that the job would have used later.
 - A line that both allocates and frees offers separate changes, and each counts toward the limit.
 - If changes tie on area too, the line that appears first in the trace wins. For one line, allocating later comes before freeing earlier, and that before adding a free.

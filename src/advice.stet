@@ -14,7 +14,12 @@ pub data Advice {
 }
 
 // How many of a step's blocks are never used, by what becomes of them.
-pub data Unused { dropped: Int = 0, still_to_free: Int = 0, dropped_by_another: Int = 0 }
+pub data Unused {
+  dropped: Int = 0,
+  still_to_free: Int = 0,
+  dropped_by_another: Int = 0,
+  given_no_free: Int = 0,  // whether or not another step drops them
+}
 
 // Returns the advice for each of a plan's steps.
 pub fn for_steps(trace: Trace, plan: Plan) -> List<Advice> {
@@ -65,7 +70,7 @@ fn count_unused(trace: Trace, is_made: [Bool], kind: Kind, blocks: [BlockId]) ->
       gone = unused.count(id => is_made[idle.change_before(trace, trace.blocks[id]).index()])
       Unused { still_to_free: unused.size - gone, dropped_by_another: gone }
     }
-    :add_free => Unused {}
+    :add_free => Unused { given_no_free: unused.size }
   }
 }
 

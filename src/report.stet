@@ -69,6 +69,7 @@ fn step_details(trace: Trace, step: Step, advice: Advice, previous: Peak) -> Lis
       unused.dropped_by_another,
       "that another step drops, which this line then must not free",
     ),
+    ("Skip: ", unused.given_no_free, "with no recorded use for a free to follow"),
   ]
 
   for (label, count, which) in counts {

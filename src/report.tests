@@ -270,3 +270,25 @@ test "each unused block of a step is in one row, which is true of the saved trac
     }
   }
 }
+
+test "an added free's unused leaks come last, and count even if another step drops them" {
+  text = """
+    alloc 1 8 a
+    free 1 f
+    alloc 1 100 a
+    use 1 u
+    alloc 3 10 a
+    alloc 2 200 b
+    use 2 u
+    """
+  report = report_on(text)
+  expect report.contains("""
+    1. Add a free for the blocks from a
+       Idle:  1 block, 100 bytes in all, for up to 4 events (400 byte-events)
+       Where: just after the last use, such as u
+       Skip:  1 block that the program already frees
+       Skip:  1 block with no recorded use for a free to follow
+       Gain:  100 bytes
+    """)
+  expect report.contains("Check: 2 blocks with no recorded use would never be allocated")
+}
