@@ -779,3 +779,59 @@ test "an added free says which blocks it passes over" with scenarios {
     expect run_command("- -n 1", input) == CommandResult { stdout }
   })
 }
+
+test "with --pointers, a null pointer may be (nil), and a realloc to nothing is a free"
+    with scenarios {
+  input = """
+    free (nil) m.c:1
+    realloc (nil) 0x1000 256 m.c:2
+    use 0x1008,(nil) r.c:1
+    realloc 0 (nil) 0 m.c:3
+    alloc 0x2000 512 w.c:1
+    use 0x2000 w.c:2
+    realloc 0x2000 0 0 w.c:3
+    realloc 0x1000 (nil) 0 m.c:9
+    """
+  stdout = """
+    Trace: 6 events, 2 blocks, 1 address left out
+    Peak:  768 bytes at event 3, w.c:1
+
+    1. Free earlier at m.c:9
+       Idle:  1 block, 256 bytes in all, for up to 4 events (1,024 byte-events)
+       Where: just after the last use, such as r.c:1
+       Gain:  256 bytes
+       Peak:  512 bytes at event 3, w.c:1
+
+    1 change lowers the peak by 256 bytes.
+    No other change would lower it.
+
+    Heap replay         recorded  rewritten
+    Peak of live bytes       768        512
+    Best-fit heap size       768        512
+    Confirmed: the peak is as predicted, and every use finds its block live.
+
+    """
+  with_tool(() => {
+    expect run_command("- --pointers", input) == CommandResult { stdout }
+  })
+}
+
+test "a lost line feed before (nil) is noticed, with --pointers or without" with scenarios {
+  input = "alloc 0x1000 16 a.c:1\nuse 0x1000 a.c:2use (nil),0x1000 a.c:3\nfree 0x1000 a.c:4\n"
+  args = each("- --pointers", "-")
+  with_tool(() => {
+    expect run_command(args, input) == CommandResult {
+      exit_code: 1,
+      stderr: "lowpeak: row 2: two rows seem to have run together\n",
+    }
+  })
+}
+
+test "without --pointers, (nil) is a bad address" with scenarios {
+  with_tool(() => {
+    expect run_command("-", "alloc 1 16 a.c:1\nalloc (nil) 800 a.c:2\n") == CommandResult {
+      exit_code: 1,
+      stderr: "lowpeak: row 2: expected an address of up to 64 bits, in decimal or as 0x and hex\n",
+    }
+  })
+}
