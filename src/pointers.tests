@@ -16,7 +16,7 @@ type Job {
   ends_in_mistake: Bool = false,
 }
 
-// These three return false for a mistake.
+// A method that returns a Bool returns false for a mistake.
 fn Job.allocate(edit self, start: Int, size: Int) -> Bool {
   until = start + max(size, 1)
   if start == 0 or @owners[start..until].any(owner => owner is not none) { return false }
@@ -45,32 +45,53 @@ fn Job.touch(edit self, addresses: [Int], line: Str) -> Bool {
   true
 }
 
+fn spelled(address: Int, edit rng: random.Rng) -> Text {
+  if address == 0 and rng.below(2) == 0 { return "(nil)" }
+  if rng.below(2) == 0 { "{address}" } else { "0x{address.hex(1)}" }
+}
+
+fn Job.free(edit self, start: Int, line: Str) -> Bool {
+  if start != 0 { @events.add("free 0x{start.hex(1)} {line}\n") }
+  start == 0 or @release(start)
+}
+
+fn Job.reallocate(
+  edit self,
+  start: Int,
+  target: Int,
+  size: Int,
+  line: Str,
+  edit rng: random.Rng,
+) -> Bool {
+  @rows.push("realloc {spelled(start, edit rng)} {spelled(target, edit rng)} {size} {line}")
+  if target == 0 and size == 0 { return @free(start, line) }
+
+  @events.add(if start == 0 { "alloc" } else { "realloc 0x{start.hex(1)}" })
+  @events.add(" 0x{target.hex(1)} {size} {line}\n")
+  (start == 0 or @release(start)) and @allocate(target, size)
+}
+
 fn Job.add_row(edit self, edit rng: random.Rng) {
   line = "l{rng.below(6)}"
   size = rng.below(9)
   anywhere = rng.below(address_count - 8)
   start = if rng.below(4) == 0 { anywhere } else { @owners[anywhere] else 0 }
   target = [start, rng.below(address_count - 8)][rng.below(2)]
-  @ends_in_mistake = not match rng.below(6) {
+  @ends_in_mistake = not match rng.below(7) {
     0 => {
-      @rows.push("alloc {anywhere} {size} {line}")
+      @rows.push("alloc {spelled(anywhere, edit rng)} {size} {line}")
       @events.add("alloc 0x{anywhere.hex(1)} {size} {line}\n")
       @allocate(anywhere, size)
     }
     1 => {
-      @rows.push("free {start} {line}")
-      if start != 0 { @events.add("free 0x{start.hex(1)} {line}\n") }
-      start == 0 or @release(start)
+      @rows.push("free {spelled(start, edit rng)} {line}")
+      @free(start, line)
     }
-    2 => {
-      @rows.push("realloc {start} {target} {size} {line}")
-      @events.add(if start == 0 { "alloc" } else { "realloc 0x{start.hex(1)}" })
-      @events.add(" 0x{target.hex(1)} {size} {line}\n")
-      (start == 0 or @release(start)) and @allocate(target, size)
-    }
+    2 => @reallocate(start, target, size, line, edit rng)
+    3 => @reallocate(start, 0, size % 2, line, edit rng)
     else => {
       addresses = List.filled_by(1 + rng.below(4), _ => rng.below(address_count))
-      @rows.push("use {addresses.map(address => "{address}").join(",")} {line}")
+      @rows.push("use {addresses.map(address => spelled(address, edit rng)).join(",")} {line}")
       @touch(addresses, line)
     }
   }
@@ -111,6 +132,16 @@ test "notes change nothing that's read, skipped or left out" (seed: u32) {
   expect text_of(trace, trace.events) == job.events
   expect trace.lines == parse(job.events).lines
   expect trace.addresses_left_out == job.left_out
+}
+
+test "a row of pointers is never swallowed by the one before, with pointers or without" (
+  seed: u32,
+) {
+  before = each("alloc 1 8 a", "alloc 1 8 a # t=7")
+  has_pointers = each(true, false)
+  for row in draw_job(seed, _ => {}).rows {
+    expect parse("{before}{row}", has_pointers) fails BadRow { number: 1, mistake: :run_together }
+  }
 }
 
 test "the saved trace reads back with the promised peak, with pointers or without" (seed: u32) {

@@ -382,3 +382,29 @@ test "a skipped row's form is checked, but its line doesn't appear" {
     mistake: :not_utf8,
   }
 }
+
+test "(nil) is 0 wherever an address can stand with pointers, and a bad address without" {
+  row = each(
+    "alloc @ 8",
+    "use @",
+    "use @,16",
+    "use 16,@",
+    "free @",
+    "realloc @ 32 8",
+    "realloc 16 @ 8",
+    "realloc 16 @ 0",
+    "realloc @ @ 0",
+  )
+  text = "alloc 16 8 a\n{row} a{each("", " # t=7")}"
+  (nil, zero) = (text.replace("@", "(nil)"), text.replace("@", "0"))
+  expect first_bad_row(nil) == BadRow { number: 2, mistake: :bad_address }
+  expect first_bad_row(
+    text.replace("@", each("nil", "(nil)0", "0x(nil)", "(NIL)")),
+    has_pointers: true,
+  ) == BadRow { number: 2, mistake: :bad_address }
+
+  expect first_bad_row(nil, has_pointers: true) == first_bad_row(zero, has_pointers: true)
+  if first_bad_row(zero, has_pointers: true) is none {
+    expect parse(nil, has_pointers: true) == parse(zero, has_pointers: true)
+  }
+}
