@@ -32,11 +32,11 @@
 - A block that's never used is idle from its allocation through its free, both included. A block that's never freed is measured as if its free were one more event, after the trace's last.
 - A peak's place is the first event that reaches it. Events are numbered from 1, as in the recorded trace, and comments don't count. If a moved allocation reaches it, its place is the first use that the allocation moved to.
 - In the rewritten trace, a moved event keeps its line, and an added free gets the line of the last use. An allocation or free that's already next to its use stays put. Those that move or are added go directly before or after that event, in the order that its row first names their blocks.
-- Each event is saved as one row, which names each of its blocks once, by its start in hex. Skipped rows and addresses that were left out aren't saved, and a realloc that was a plain alloc is saved as `alloc`.
+- Each event is saved as one row, which names each of its blocks once, by its start in hex. Skipped rows and addresses that were left out aren't saved, and a realloc that was a plain alloc or free is saved as `alloc` or `free`.
 - The simulated heap is best fit, with 16-byte alignment and no headers. At a realloc it places the new block before it releases the old, unless their recorded addresses are the same. Its size doesn't affect the choice of changes, but the report warns if they make it larger.
 - A trace is refused at its first mistake, which includes using or freeing an address that isn't live, and allocating one that is. Without `--pointers`, 0 is a name like any other, so a recorded `free(NULL)` is such a mistake.
 - An event in a note is judged by its form alone, and not by whether its addresses are live, or its LINE is UTF-8.
-- With `--pointers`, a realloc whose NEW is 0 is a mistake, as a recorded `malloc` that failed is. A skipped row is no appearance of its line, so it can't settle a tie.
+- With `--pointers`, a skipped row is no appearance of its line, so it can't settle a tie.
 - A trace can have up to 4 billion events, and allocate up to 2^62 bytes in all. Each realloc's SIZE counts in full toward that.
 - `--out` can't name the trace's own file, even if that's given as standard input. If the trace comes through a pipe, `--out` may replace any file, since a pipe doesn't say where it came from.
 - If `--out` is the file that the report is printed to, the rewritten trace follows the report there. If the report can't be printed, nothing is saved.

@@ -98,7 +98,7 @@ inline fn Parser.parse_row(edit self, text: [u8]) -> Row? fails Mistake {
 inline fn Parser.parse_at_known_line(self, text: [u8]) -> (Request, [u8], LineId?)? {
   from text
 
-  (request, name) = parse_request(text) catch _ { return none }
+  (request, name) = parse_request(text, allows_nil: @memory is not none) catch _ { return none }
   (request, name, try @line_ids.get(name))
 }
 
@@ -107,7 +107,7 @@ fn Parser.parse_with_note(self, text: [u8]) -> (Request, [u8], LineId?) fails Mi
   from text
 
   (event, note) = cut_note(text)
-  (request, name) = parse_request(event)
+  (request, name) = parse_request(event, allows_nil: @memory is not none)
   known_line = @line_ids.get(name)
   if known_line is none { check_name(name) }
   if ends_in_event(note) { fail :run_together }
@@ -140,13 +140,13 @@ fn find_note(text: [u8]) -> Int? {
 }
 
 // Also returns the rest of the row, which names its line.
-inline fn parse_request(text: [u8]) -> (Request, [u8]) fails Mistake {
+inline fn parse_request(text: [u8], allows_nil: Bool) -> (Request, [u8]) fails Mistake {
   (verb_word, after_verb) = cut_word(text)
   verb = parse_verb(verb_word) else fail :unknown_action
   (address_word, rest) = cut_word(after_verb)
-  address = parse_address(address_word) else {
+  address = parse_address(address_word, allows_nil) else {
     if verb is not :use { fail :bad_address }
-    return (:use_list(parse_addresses(address_word) else fail :bad_address), rest)
+    return (:use_list(parse_addresses(address_word, allows_nil) else fail :bad_address), rest)
   }
 
   match verb {
@@ -158,7 +158,7 @@ inline fn parse_request(text: [u8]) -> (Request, [u8]) fails Mistake {
     }
     :realloc => {
       (new_word, after_new) = cut_word(rest)
-      new_address = parse_address(new_word) else fail :bad_address
+      new_address = parse_address(new_word, allows_nil) else fail :bad_address
       (size_word, name) = cut_word(after_new)
       (:realloc(address, new_address, size_word.parse_digits(10) else fail :bad_size), name)
     }
@@ -174,6 +174,7 @@ spec fn used_in(request: Request?) -> [u64] {
 }
 
 spec fn starts_block(request: Request, block: Range) -> Bool {
+  if request is :realloc(_, 0, 0) { return false }
   (:alloc(start, size) | :realloc(_, start, size)) = request else return false
   block.first == start and block.last == start + max(size, 1) - 1
 }
@@ -212,6 +213,12 @@ fn follow_pointers(edit memory: Memory, take request: Request, edit left_out: In
   }
 
   match take request {
+    :free(0) | :realloc(0, 0, 0) => none
+    :free(address) | :realloc(address, 0, 0) => if memory.end(address) {
+      :free(address)
+    } else {
+      fail :not_a_start
+    }
     :alloc(address, size) | :realloc(0, address, size) => {
       start_block(edit memory, address, size)
       :alloc(address, size)
@@ -226,8 +233,6 @@ fn follow_pointers(edit memory: Memory, take request: Request, edit left_out: In
       start_block(edit memory, to, size)
       :realloc(from, to, size)
     }
-    :free(0) => none
-    :free(address) => if memory.end(address) { :free(address) } else { fail :not_a_start }
   }
 }
 
@@ -312,7 +317,10 @@ fn holds_event(name: [u8]) -> Bool {
     (word, after_word) = cut_word(rest)
     if Verb.all.any(verb => word.ends_with(verb.name)) {
       (addresses, after_addresses) = cut_word(after_word)
-      if parse_addresses(addresses) is not none and not after_addresses.is_empty() { return true }
+      if parse_addresses(addresses, allows_nil: true) is not none
+          and not after_addresses.is_empty() {
+        return true
+      }
     }
 
     rest = after_word
@@ -339,7 +347,7 @@ fn ends_in_event(note: [u8]) -> Bool {
 
 // Whether this has the form of an event's row, with a line before any note of its own.
 fn is_event(text: [u8]) -> Bool {
-  (_, name) = parse_request(text) catch _ { return false }
+  (_, name) = parse_request(text, allows_nil: true) catch _ { return false }
   not name.is_empty() and name[0] != '#'
 }
 
@@ -360,14 +368,18 @@ fn parse_verb(word: [u8]) -> Verb? {
 }
 
 // Reads one address, or several with commas between them.
-fn parse_addresses(word: [u8]) -> List<u64>? {
+fn parse_addresses(word: [u8], allows_nil: Bool) -> List<u64>? {
   var addresses = List<u64>()
-  for part in word.split(',') { addresses.push(try parse_address(part)) }
+  for part in word.split(',') { addresses.push(try parse_address(part, allows_nil)) }
   addresses
 }
 
-fn parse_address(word: [u8]) -> u64? {
-  digits = word.strip_prefix("0x") else return word.to_u64()
+// `(nil)` is how glibc prints a null pointer.
+fn parse_address(word: [u8], allows_nil: Bool) -> u64? {
+  digits = word.strip_prefix("0x") else {
+    return if allows_nil and word == "(nil)" { 0 } else { word.to_u64() }
+  }
+
   if digits.is_empty() { return none }
 
   // `parse_digits` stops at 63 bits, and kernel addresses and tagged pointers have 64.

@@ -49,6 +49,11 @@ test "a realloc is the last use of one block and the first of the next, even at 
   ]
 }
 
+test "without pointers, a realloc to address 0 and 0 bytes is still a realloc" {
+  trace = parse("alloc 1 8 a\nrealloc 1 0 0 r\nuse 0 u")
+  expect samples.text_of(trace, trace.events[1..]) == "realloc 0x1 0x0 0 r\nuse 0x0 u\n"
+}
+
 test "a realloc that can't be read, or can't have happened, is refused" {
   (row, mistake) = each(
     ("realloc 1 x 8 r", Mistake.bad_address),
@@ -65,16 +70,18 @@ test "a realloc that can't be read, or can't have happened, is refused" {
 }
 
 test parse_address {
-  "0"                    => 0
-  "0xfF"                 => 255
-  "0xffffffffffffffff"   => u64.max_value()
-  "18446744073709551615" => u64.max_value()
-  "0x10000000000000000"  => none
-  "18446744073709551616" => none
-  "0x"                   => none
-  "0xg"                  => none
-  "-1"                   => none
-  ""                     => none
+  "0", false                    => 0
+  "0xfF", false                 => 255
+  "0xffffffffffffffff", false   => u64.max_value()
+  "18446744073709551615", false => u64.max_value()
+  "0x10000000000000000", false  => none
+  "18446744073709551616", false => none
+  "0x", false                   => none
+  "0xg", false                  => none
+  "-1", false                   => none
+  "", false                     => none
+  "(nil)", false                => none
+  "(nil)", true                 => 0
 }
 
 test "a row that can't be read is refused" {
@@ -349,7 +356,9 @@ test "with pointers, a block has to have room, and is freed by its start" {
   (row, mistake) = each(
     ("alloc 0 8 a", Mistake.starts_at_zero),
     ("realloc 0 0 8 a", Mistake.starts_at_zero),
-    ("realloc 16 0 0 a", Mistake.starts_at_zero),
+    ("alloc (nil) 0 a", Mistake.starts_at_zero),
+    ("realloc 16 0 1 a", Mistake.starts_at_zero),
+    ("realloc 17 0 0 a", Mistake.not_a_start),
     ("alloc 0xfffffffffffffff8 9 a", Mistake.beyond_64_bits),
     ("alloc 23 0 a", Mistake.overlap),
     ("alloc 1 99 a", Mistake.overlap),
@@ -370,7 +379,7 @@ test "with pointers, a block may end at the last address" {
 }
 
 test "a skipped row's form is checked, but its line doesn't appear" {
-  skipped = each("free 0", "use 0", "use 98,99")
+  skipped = each("free 0", "realloc 0 0 0", "use 0", "use 98,99")
   trace = parse("{skipped} b\n{skipped} c\nalloc 1 8 a\nuse 1 b", has_pointers: true)
   expect trace.lines == ["a", "b"] and trace.events.size == 2
 
