@@ -1,8 +1,11 @@
 // What a plan's steps mean for the blocks of their lines.
 //
 // Whoever moves a line moves it for all its blocks, so this looks at those that aren't idle too.
+part proofs/advice
+
 import ./idle { Change, Kind }
-import ./plan { Plan }
+import ./meaning { blocks_of, is_block_of, outranks, place_for, size_saved }
+import ./plan { Plan, changes_in }
 import ./trace { Block, BlockId, LineId, Time, Trace }
 
 // A block's place is the line of the use that its allocation or free would go next to.
@@ -23,18 +26,64 @@ pub data Unused {
 
 // Returns the advice for each of a plan's steps.
 pub fn for_steps(trace: Trace, plan: Plan) -> List<Advice> {
+  claim result.size == plan.steps.size
+  claim every at, step in plan.steps {
+    has_right_places(
+      result[at],
+      trace,
+      step.change,
+      (if at == 0 { plan.start } else { plan.steps[at - 1].peak }).time,
+    )
+  }
+
   is_made = idle.mark_changes(trace, plan.steps.map(step => step.change))
   blocks = blocks_by_change(trace, is_made)
   List.filled_by(plan.steps.size, at => {
     change = plan.steps[at].change
-    for_step(trace, is_made, change.kind, blocks[change.index()], plan.peak_before(at).time)
+    for_step(trace, is_made, change, blocks[change.index()], plan.peak_before(at).time)
   })
+}
+
+// With no other place to warn of, the one that's named is safe for every block that's used.
+pub proof fn one_place_suits_all(
+  advice: Advice,
+  trace: Trace,
+  change: Change,
+  peak: Int,
+  block: Block,
+) {
+  require has_right_places(advice, trace, change, peak) and advice.other_place is none
+  require trace.blocks.has(block) and is_block_of(trace, change, block) and block.uses is not none
+  claim advice.place is not none and place_for(trace, change, block) == advice.place
+
+  spec used = blocks_of(trace, change).filter(other => other.uses is not none)
+  prove used.has(block)
+  spec others = used.filter(other => place_for(trace, change, other) != advice.place)
+  prove every other in others { place_for(trace, change, other) is not none }
+  prove others.is_empty()
 }
 
 // Lists the blocks of each change that's made, at its index. One pass serves all of a plan's steps.
 fn blocks_by_change(trace: Trace, is_made: [Bool]) -> List<List<BlockId>> {
+  claim result.size == is_made.size
+  claim every change: Change {
+    if is_made.get(change.index()) == true {
+      are_ids_of(result[change.index()], trace, blocks_of(trace, change))
+    }
+  }
+
   var lists = List.filled(is_made.size, List<BlockId>())
   for id, block in trace.blocks {
+    invariant lists.size == is_made.size and every change: Change {
+      if is_made.get(change.index()) == true {
+        are_ids_of(
+          lists[change.index()],
+          trace,
+          trace.blocks[..id].filter(block => is_block_of(trace, change, block)),
+        )
+      }
+    }
+
     // A realloc never moves, though its new block may need a free.
     before = idle.change_before(trace, block).index()
     if is_made[before] and not trace.is_realloc_at(block.allocated) {
@@ -50,15 +99,33 @@ fn blocks_by_change(trace: Trace, is_made: [Bool]) -> List<List<BlockId>> {
   lists
 }
 
-fn for_step(trace: Trace, is_made: [Bool], kind: Kind, blocks: [BlockId], peak: Time) -> Advice {
+fn for_step(
+  trace: Trace,
+  is_made: [Bool],
+  change: Change,
+  blocks: [BlockId],
+  peak: Time,
+) -> Advice {
+  proved require are_ids_of(blocks, trace, blocks_of(trace, change))
+  claim has_right_places(result, trace, change, peak)
+
   used = blocks.filter(id => trace.blocks[id].uses is not none)
-  place = best_place(trace, kind, used, peak)
-  others = used.filter(id => place_of(trace, kind, trace.blocks[id]) != place)
+  place = best_place(trace, change, used, peak)
+  others = used.filter(id => place_of(trace, change.kind, trace.blocks[id]) != place)
+  spec own = blocks_of(trace, change)
+  spec own_used = own.filter(block => block.uses is not none)
+  proof filter_by_id(blocks, trace, own, block => block.uses is not none)
+  prove are_ids_of(used, trace, own_used)
+  prove used.map(id => block_at(trace, id)) == own_used
+  spec own_others = own_used.filter(block => place_for(trace, change, block) != place)
+  proof filter_by_id(used, trace, own_used, block => place_for(trace, change, block) != place)
+  prove are_ids_of(others, trace, own_others)
+  prove others.map(id => block_at(trace, id)) == own_others
   Advice {
     place,
     elsewhere: others.size,
-    other_place: best_place(trace, kind, others, peak),
-    unused: count_unused(trace, is_made, kind, blocks),
+    other_place: best_place(trace, change, others, peak),
+    unused: count_unused(trace, is_made, change.kind, blocks),
   }
 }
 
@@ -75,13 +142,19 @@ fn count_unused(trace: Trace, is_made: [Bool], kind: Kind, blocks: [BlockId]) ->
 }
 
 // Blocks that save something at the peak come first, then larger ones, and then older ones.
-fn best_place(trace: Trace, kind: Kind, blocks: [BlockId], peak: Time) -> LineId? {
+fn best_place(trace: Trace, change: Change, blocks: [BlockId], peak: Time) -> LineId? {
+  proved require every id in blocks {
+    id < trace.blocks.size and is_block_of(trace, change, trace.blocks[id])
+  }
+
+  claim is_best_place(result, trace, change, peak, blocks.map(id => block_at(trace, id)))
+
   best = try blocks.min_by(id => {
     block = trace.blocks[id]
-    (not saves_at(trace, kind, block, peak), -block.size, block.allocated)
+    (not saves_at(trace, change.kind, block, peak), -block.size, block.allocated)
   })
 
-  place_of(trace, kind, trace.blocks[best])
+  place_of(trace, change.kind, trace.blocks[best])
 }
 
 fn saves_at(trace: Trace, kind: Kind, block: Block, time: Time) -> Bool {

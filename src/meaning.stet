@@ -3,7 +3,7 @@
 // None of this runs. It's written apart from the code that it judges, and calls none of that code,
 // so that one slip can't change both.
 import ./idle { Change, Kind }
-import ./trace { Block, Event, Realloc, Trace, ends, starts }
+import ./trace { Block, Event, LineId, Realloc, Trace, ends, starts }
 
 pub type Stage = unallocated | live | freed
 
@@ -196,6 +196,33 @@ pub spec fn longest_idle(trace: Trace, change: Change, blocks: [Block]) -> Int {
 
   last = blocks.last() else return 0
   max(longest_idle(trace, change, blocks[..blocks.size - 1]), idle_length(trace, change, last))
+}
+
+spec fn is_realloc_at(trace: Trace, time: Int?) -> Bool {
+  time is some(at) and trace.events.get(at)?.action is some(:realloc(_))
+}
+
+// Whether a block is one of a change's, idle or not. A realloc counts only for adding a free.
+pub spec fn is_block_of(trace: Trace, change: Change, block: Block) -> Bool {
+  (change == alloc_change(trace, block) and not is_realloc_at(trace, block.allocated))
+    or (change == free_change(trace, block) and not is_realloc_at(trace, block.freed))
+}
+
+pub spec fn blocks_of(trace: Trace, change: Change) -> [Block] {
+  trace.blocks.filter(block => is_block_of(trace, change, block))
+}
+
+// The line of a block's first use for allocating later, and otherwise of its last.
+pub spec fn place_for(trace: Trace, change: Change, block: Block) -> LineId? {
+  uses = try block.uses
+  trace.events.get(if change.kind is :allocate_later { uses.first } else { uses.last })?.line
+}
+
+// Blocks for which a change saves a byte at the peak come first, then larger ones, then older ones.
+pub spec fn outranks(trace: Trace, change: Change, peak: Int, block: Block, other: Block) -> Bool {
+  saves = size_saved(trace, change, block, peak) > 0
+  if saves != (size_saved(trace, change, other, peak) > 0) { return saves }
+  if block.size != other.size { block.size > other.size } else { block.allocated < other.allocated }
 }
 
 pub spec fn has_every_change(trace: Trace, changes: [Change]) -> Bool {
