@@ -4,7 +4,7 @@
 part proofs/advice
 
 import ./idle { Change, Kind }
-import ./meaning { blocks_of, is_block_of, outranks, place_for, size_saved }
+import ./meaning { blocks_of, is_block_of, is_dropped, outranks, place_for, size_saved }
 import ./plan { Plan, changes_in }
 import ./trace { Block, BlockId, LineId, Time, Trace }
 
@@ -18,10 +18,10 @@ pub data Advice {
 
 // How many of a step's blocks are never used, by what becomes of them.
 pub data Unused {
-  dropped: Int = 0,
-  still_to_free: Int = 0,
-  dropped_by_another: Int = 0,
-  given_no_free: Int = 0,  // whether or not another step drops them
+  dropped: Size = 0,
+  still_to_free: Size = 0,
+  dropped_by_another: Size = 0,
+  given_no_free: Size = 0,  // whether or not another step drops them
 }
 
 // Returns the advice for each of a plan's steps.
@@ -34,6 +34,10 @@ pub fn for_steps(trace: Trace, plan: Plan) -> List<Advice> {
       step.change,
       (if at == 0 { plan.start } else { plan.steps[at - 1].peak }).time,
     )
+  }
+
+  claim every at, step in plan.steps {
+    are_counts_of(result[at].unused, trace, step.change, changes_in(plan.steps))
   }
 
   is_made = idle.mark_changes(trace, plan.steps.map(step => step.change))
@@ -108,6 +112,11 @@ fn for_step(
 ) -> Advice {
   proved require are_ids_of(blocks, trace, blocks_of(trace, change))
   claim has_right_places(result, trace, change, peak)
+  claim every made: List<Change> {
+    if idle.are_marks_of(is_made, trace, made) and made.has(change) {
+      are_counts_of(result.unused, trace, change, made)
+    }
+  }
 
   used = blocks.filter(id => trace.blocks[id].uses is not none)
   place = best_place(trace, change, used, peak)
@@ -125,16 +134,33 @@ fn for_step(
     place,
     elsewhere: others.size,
     other_place: best_place(trace, change, others, peak),
-    unused: count_unused(trace, is_made, change.kind, blocks),
+    unused: count_unused(trace, is_made, change, blocks),
   }
 }
 
-fn count_unused(trace: Trace, is_made: [Bool], kind: Kind, blocks: [BlockId]) -> Unused {
+fn count_unused(trace: Trace, is_made: [Bool], change: Change, blocks: [BlockId]) -> Unused {
+  proved require are_ids_of(blocks, trace, blocks_of(trace, change))
+  claim every made: List<Change> {
+    if idle.are_marks_of(is_made, trace, made) and made.has(change) {
+      are_counts_of(result, trace, change, made)
+    }
+  }
+
   unused = blocks.filter(id => trace.blocks[id].uses is none)
-  match kind {
+  spec own_unused = blocks_of(trace, change).filter(block => block.uses is none)
+  proof filter_by_id(blocks, trace, blocks_of(trace, change), block => block.uses is none)
+  prove are_ids_of(unused, trace, own_unused)
+  match change.kind {
     :allocate_later => Unused { dropped: unused.size }
     :free_earlier => {
       gone = unused.count(id => is_made[idle.change_before(trace, trace.blocks[id]).index()])
+      prove every made: List<Change> {
+        own_unused.count(block => is_still_freed(trace, made, block))
+          == own_unused.size - own_unused.count(block => is_dropped(trace, made, block))
+      } by {
+        dropped_or_freed(trace, made, own_unused)
+      }
+
       Unused { still_to_free: unused.size - gone, dropped_by_another: gone }
     }
     :add_free => Unused { given_no_free: unused.size }

@@ -212,6 +212,11 @@ pub spec fn blocks_of(trace: Trace, change: Change) -> [Block] {
   trace.blocks.filter(block => is_block_of(trace, change, block))
 }
 
+// Whether these changes would leave a block out altogether, as `rewrite.apply` proves that they do.
+pub spec fn is_dropped(trace: Trace, changes: [Change], block: Block) -> Bool {
+  block.uses is none and changes.has(alloc_change(trace, block))
+}
+
 // The line of a block's first use for allocating later, and otherwise of its last.
 pub spec fn place_for(trace: Trace, change: Change, block: Block) -> LineId? {
   uses = try block.uses

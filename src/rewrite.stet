@@ -7,7 +7,7 @@ part proofs/rewrite
 import ./idle { Change }
 import ./meaning {
   Stage, alloc_change, free_change, makes_sense, stage, live_bytes, most_held_before, peak_of,
-  peak_with, bytes_held, is_held, size_held, rise, passing_bytes, size_of,
+  peak_with, bytes_held, is_dropped, is_held, size_held, rise, passing_bytes, size_of,
 }
 import ./trace { Block, BlockId, Event, Realloc, Time, Trace, has_no_repeats }
 
@@ -64,6 +64,20 @@ pub fn apply(trace: Trace, changes: [Change]) -> List<Event> {
   claim every id, block in trace.blocks {
     (block.freed is none or stage(trace, result, id) is not :live)
       and (block.uses is none or stage(trace, result, id) is not :unallocated)
+  }
+
+  // A block that's never used is dropped with its free, or else keeps just the events that it had.
+  claim every id, block in trace.blocks {
+    if block.uses is none {
+      stage(trace, result, id)
+        == if is_dropped(trace, changes, block) {
+          :unallocated
+        } else if block.freed is none {
+          :live
+        } else {
+          :freed
+        }
+    }
   }
 
   moves = find_moves(trace, changes)

@@ -24,6 +24,33 @@ spec fn has_right_places(advice: Advice, trace: Trace, change: Change, peak: Int
     and is_best_place(advice.other_place, trace, change, peak, others)
 }
 
+spec fn is_still_freed(trace: Trace, made: [Change], block: Block) -> Bool {
+  block.freed is not none and not is_dropped(trace, made, block)
+}
+
+proof fn dropped_or_freed(trace: Trace, made: [Change], blocks: [Block]) {
+  require every block in blocks { block.freed is not none }
+  claim blocks.count(block => is_still_freed(trace, made, block))
+      + blocks.count(block => is_dropped(trace, made, block))
+    == blocks.size
+}
+
+// Whether each of a step's unused blocks is in one count, which is true once these changes are
+// made.
+spec fn are_counts_of(counts: Unused, trace: Trace, change: Change, made: [Change]) -> Bool {
+  unused = blocks_of(trace, change).filter(block => block.uses is none)
+  gone = unused.count(block => is_dropped(trace, made, block))
+  freed = unused.count(block => is_still_freed(trace, made, block))
+  leaks = unused.count(block => block.freed is none)
+  counts.dropped + counts.still_to_free + counts.dropped_by_another + counts.given_no_free
+      == unused.size
+    and match change.kind {
+      :allocate_later => counts.dropped == gone
+      :free_earlier => counts.still_to_free == freed and counts.dropped_by_another == gone
+      :add_free => counts.given_no_free == leaks
+    }
+}
+
 spec fn block_at(trace: Trace, id: Int) -> Block {
   trace.blocks.get(id) else Block { address: 0, size: 0, allocated: 0 }
 }
