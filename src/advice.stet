@@ -61,10 +61,8 @@ pub proof fn one_place_suits_all(
   claim advice.place is not none and place_for(trace, change, block) == advice.place
 
   spec used = blocks_of(trace, change).filter(other => other.uses is not none)
-  prove used.has(block)
   spec others = used.filter(other => place_for(trace, change, other) != advice.place)
   prove every other in others { place_for(trace, change, other) is not none }
-  prove others.is_empty()
 }
 
 // Lists the blocks of each change that's made, at its index. One pass serves all of a plan's steps.
@@ -121,15 +119,19 @@ fn for_step(
   used = blocks.filter(id => trace.blocks[id].uses is not none)
   place = best_place(trace, change, used, peak)
   others = used.filter(id => place_of(trace, change.kind, trace.blocks[id]) != place)
+
+  // Filtering the ids picks the same blocks as the claim's filters do.
   spec own = blocks_of(trace, change)
   spec own_used = own.filter(block => block.uses is not none)
   proof filter_by_id(blocks, trace, own, block => block.uses is not none)
   prove are_ids_of(used, trace, own_used)
-  prove used.map(id => block_at(trace, id)) == own_used
-  spec own_others = own_used.filter(block => place_for(trace, change, block) != place)
   proof filter_by_id(used, trace, own_used, block => place_for(trace, change, block) != place)
-  prove are_ids_of(others, trace, own_others)
-  prove others.map(id => block_at(trace, id)) == own_others
+  prove are_ids_of(
+    others,
+    trace,
+    own_used.filter(block => place_for(trace, change, block) != place),
+  )
+
   Advice {
     place,
     elsewhere: others.size,

@@ -83,6 +83,7 @@ pub fn apply(trace: Trace, changes: [Change]) -> List<Event> {
   moves = find_moves(trace, changes)
   var events = List<Event>()
   for time, event in trace.events {
+    // Only allocations and frees move, so the uses so far are the recorded ones.
     invariant uses_in(events) == uses_in(trace.events[..time])
     invariant makes_sense(trace, events)
     invariant if changes.is_empty() { events == trace.events[..time] }

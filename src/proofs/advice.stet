@@ -56,7 +56,7 @@ spec fn block_at(trace: Trace, id: Int) -> Block {
 }
 
 spec fn are_ids_of(ids: [BlockId], trace: Trace, blocks: [Block]) -> Bool {
-  ids.size == blocks.size and every at, id in ids { trace.blocks.get(id) == blocks[at] }
+  ids.map(id => block_at(trace, id)) == blocks and every id in ids { id < trace.blocks.size }
 }
 
 proof fn filter_by_id(ids: [BlockId], trace: Trace, blocks: [Block], keep: fn(Block) -> Bool) {
