@@ -1,7 +1,7 @@
 # Notes
 
 ## Open questions about the spec
-- Should a note that ends in a whole event, such as `# free 2 blocks`, be ignored too? Notes are meant to be ignored, but `use 1 a.c:2 # free 2 blocks` is also what's left if `use 1 a.c:2 #` and `free 2 blocks` lose their line feed. Rule 8 comes first, so the row is refused. Ignoring such a note would let a lost use go unnoticed, and the advice could then free a block that's still needed.
+None.
 
 ## Rules that must always hold
 1. A proposal never takes a block away while my program still uses it. Whichever changes are made, every block that an event uses is live at that event.
@@ -17,10 +17,11 @@
 11. Any report or saved trace that I get is the one that I'd get with the notes taken off.
 12. If a step has no `Also:` row, all of its blocks that are used have the place that `Where:` names.
 13. Each of a step's blocks that's never used is counted in exactly one of its `Check:` or `Skip:` rows, and that row is true of the saved trace.
+14. A note that ends in a whole event, such as `# free 2 blocks`, is refused, since that's also what a lost line feed leaves.
 
 ## Other rules
 - Time is counted in events, so an area is in bytes times events.
-- A realloc is the last use of its old block and the first of its new one, so neither is ever unused. It never moves, even if its line also has allocations or frees that do, and no `Skip:` row counts it for those. Its old block counts as one that the program frees.
+- A realloc is the last use of its old block and the first of its new one, so neither is ever unused. It never moves, even if its line also has allocations or frees that do, and no `Where:`, `Also:` or `Skip:` row counts it for those. Its old block counts as one that the program frees.
 - A block that's never used is idle all its life, and belongs to the line that allocates it: allocated on first use, it's never allocated at all. The report says how many such blocks a change drops, since the trace may just have missed their uses. Freeing earlier leaves its free where it is, unless another step of the report drops it, and the report says which.
 - A block that's never freed has no freeing line, so the change is to add a free, and is listed under the line that allocates it, which may be a realloc's. If the program does free some of that line's blocks, the report says how many to skip, even if another step drops them.
 - A trace that's cut short is read as a whole run, with no warning. So the advice may be to free or drop a block that the job would have used later.
@@ -35,6 +36,7 @@
 - Each event is saved as one row, which names each of its blocks once, by its start in hex. Skipped rows and addresses that were left out aren't saved, and a realloc that was a plain alloc or free is saved as `alloc` or `free`.
 - The simulated heap is best fit, with 16-byte alignment and no headers. At a realloc it places the new block before it releases the old, unless their recorded addresses are the same. Its size doesn't affect the choice of changes, but the report warns if they make it larger.
 - A trace is refused at its first mistake, which includes using or freeing an address that isn't live, and allocating one that is. Without `--pointers`, 0 is a name like any other, so a recorded `free(NULL)` is such a mistake.
+- If a step has several `Skip:` rows, blocks that keep their free come first. No row shows a count of 0.
 - An event in a note is judged by its form alone, and not by whether its addresses are live, or its LINE is UTF-8.
 - With `--pointers`, a skipped row is no appearance of its line, so it can't settle a tie.
 - A trace can have up to 4 billion events, and allocate up to 2^62 bytes in all. Each realloc's SIZE counts in full toward that.
