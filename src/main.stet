@@ -4,10 +4,11 @@
 import cli
 import io
 import ./confirm
+import ./mistake { BadRow }
 import ./plan
 import ./report
 import ./trace { Event, Trace }
-import ./trace_text { BadRow, Parser }
+import ./trace_text { Parser }
 
 // Finds the few lines to change that lower a traced program's memory peak most. Each row of the
 // trace is `alloc ADDRESS SIZE LINE`, `use ADDRESS,... LINE`, `realloc OLD NEW SIZE LINE` or

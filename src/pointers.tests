@@ -1,9 +1,9 @@
 // Drawn traces of real pointers, each with the answer that a table of every byte gives.
 import random
 import ./confirm
+import ./mistake { BadRow }
 import ./plan
 import ./samples { parse, text_of }
-import ./trace_text { BadRow }
 
 const address_count = 48
 

@@ -1,4 +1,5 @@
 // What a program did with its memory: its events in order, and the life of each block.
+import ./mistake { Mistake }
 
 // The position of an event in its trace. A trace's `end` is one more time, after the last event.
 pub type Time = u32
@@ -38,8 +39,6 @@ pub data Block {
   uses: Uses? = none,
   freed: Time? = none,
 }
-
-pub type Overflow = too_many_events | too_many_bytes
 
 pub type Trace {
   pub readonly events: List<Event> = [],
@@ -237,12 +236,12 @@ pub fn Trace.add_free(edit self, block: BlockId, line: LineId) {
 }
 
 fn Trace.next_time(self) -> Time {
-  if @events.size >= max_events { fail Overflow.too_many_events }
+  if @events.size >= max_events { fail Mistake.too_many_events }
   @end()
 }
 
 fn Trace.total_with(self, size: Int) -> ByteCount {
-  if size > max_total_bytes - @total_bytes { fail Overflow.too_many_bytes }
+  if size > max_total_bytes - @total_bytes { fail Mistake.too_many_bytes }
   @total_bytes + size
 }
 

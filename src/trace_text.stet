@@ -7,26 +7,8 @@
 //
 // A `#` after a blank starts a note, which runs to the end of the row.
 import ./memory { Memory, Range, range_of }
-import ./trace { BlockId, Event, LineId, Overflow, Trace }
-
-pub table Mistake | message: LogLine {
-  unknown_action  | "expected alloc, use, realloc or free"
-  bad_address     | "expected an address of up to 64 bits, in decimal or as 0x and hex"
-  bad_size        | "expected a size in bytes, in decimal and below 2^63"
-  no_line         | "expected a source line, such as load.c:12"
-  not_utf8        | "the source line isn't UTF-8"
-  run_together    | "two rows seem to have run together"
-  already_live    | "a live block already has this address"
-  not_live        | "no live block has this address"
-  not_a_start     | "no live block starts at this address"
-  starts_at_zero  | "a block can't start at address 0"
-  beyond_64_bits  | "this block covers an address beyond 64 bits"
-  overlap         | "this block overlaps a live block"
-  too_many_events | "the trace has more than 4 billion events"
-  too_many_bytes  | "the trace allocates more than 2^62 bytes in all"
-}
-
-pub data BadRow { number: Int, mistake: Mistake }
+import ./mistake { BadRow, Mistake }
+import ./trace { BlockId, Event, LineId, Trace }
 
 // The word that a row starts with.
 type Verb = alloc | use | realloc | free
@@ -259,13 +241,7 @@ fn Parser.add_batch(edit self) fails BadRow {
   }
 
   for row in @batch {
-    add_event(edit @trace, edit @live, row) catch e {
-      mistake = match e {
-        Mistake(mistake) => mistake
-        Overflow(:too_many_events) => Mistake.too_many_events
-        Overflow(:too_many_bytes) => Mistake.too_many_bytes
-      }
-
+    add_event(edit @trace, edit @live, row) catch mistake {
       fail BadRow { number: row.number, mistake }
     }
   }
