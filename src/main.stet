@@ -9,6 +9,7 @@ import ./plan
 import ./report
 import ./trace { Event, Trace }
 import ./trace_text { Parser }
+import ./writer
 
 // Finds the few lines to change that lower a traced program's memory peak most. Each row of the
 // trace is `alloc ADDRESS SIZE LINE`, `use ADDRESS,... LINE`, `realloc OLD NEW SIZE LINE` or
@@ -47,7 +48,7 @@ fn would_replace(stream: Path, out: Path) -> Bool {
 // If the report went to the same file, the trace is printed after it, since saving would lose it.
 fn write_trace(out: Path, trace: Trace, events: [Event]) {
   path: Path? = if would_replace("/dev/stdout", out) { none } else { out }
-  io.save_or_print(path, add => trace_text.write(trace, events, add))
+  io.save_or_print(path, add => writer.write(trace, events, add))
 }
 
 fn main() -> u8 {

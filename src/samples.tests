@@ -1,6 +1,7 @@
 // Traces for the tests of every module.
 import ./trace { Event, Trace }
 import ./trace_text { Parser }
+import ./writer
 
 pub fn parse(text: Str, has_pointers: Bool = false) -> Trace {
   var parser = Parser(has_pointers)
@@ -10,6 +11,6 @@ pub fn parse(text: Str, has_pointers: Bool = false) -> Trace {
 
 pub fn text_of(trace: Trace, events: [Event]) -> Text {
   var text = ""
-  trace_text.write(trace, events, row => text.add(row.utf8_lossy()))
+  writer.write(trace, events, row => text.add(row.utf8_lossy()))
   text
 }

@@ -111,13 +111,6 @@ test "sizes can add up to 2^62, and no more" {
   expect mistake_in("alloc 1 {1 << 62} a\nalloc 2 1 a") == :too_many_bytes
 }
 
-test "a trace is written as it was read" {
-  text =
-    "alloc 0xffffffffffffffff 8 é.c:1\nuse 0xffffffffffffffff in f\nalloc 0x0 0 in f\nfree 0x0 b\n"
-  trace = parse(text)
-  expect samples.text_of(trace, trace.events) == text
-}
-
 test "the first mistake is the one that's reported, wherever a batch ends" {
   uses = each(0, batch_size - 3, batch_size - 2, batch_size - 1, 2 * batch_size)
   text = "alloc 1 8 a\n" + "use 1 u\n".repeat(uses) + "free 2 f\nnonsense"
