@@ -1,4 +1,5 @@
 // Traces for the tests of every module.
+import ./mistake { BadRow, Mistake }
 import ./trace { Event, Trace }
 import ./trace_text { Parser }
 import ./writer
@@ -8,6 +9,13 @@ pub fn parse(text: Str, has_pointers: Bool = false) -> Trace {
   for row in text.lines() { parser.add_row(row) }
   parser.finish()
 }
+
+pub fn first_bad_row(text: Str, has_pointers: Bool = false) -> BadRow? {
+  _ = parse(text, has_pointers) catch bad { return bad }
+  none
+}
+
+pub fn mistake_in(text: Str) -> Mistake? { first_bad_row(text)?.mistake }
 
 pub fn text_of(trace: Trace, events: [Event]) -> Text {
   var text = ""

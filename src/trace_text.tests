@@ -1,14 +1,8 @@
 import random
 import ./model
-import ./samples { parse }
+import ./samples { first_bad_row, mistake_in, parse }
+import ./testing/spellings { spelled_rows, with_notes }
 import ./trace { Block, Uses }
-
-fn first_bad_row(text: Str, has_pointers: Bool = false) -> BadRow? {
-  _ = parse(text, has_pointers) catch bad { return bad }
-  none
-}
-
-fn mistake_in(text: Str) -> Mistake? { first_bad_row(text)?.mistake }
 
 test "a block's life is read from its events" {
   trace = parse("""
@@ -33,13 +27,6 @@ test "a list of addresses is one event, and a use of each block" {
   expect trace.blocks.map(block => block.uses)
     == [Uses { first: 2, last: 2 }, Uses { first: 2, last: 3 }]
   expect samples.text_of(trace, trace.events[2..]) == "use 0x2,0x1 u\nuse 0x2 u\n"
-}
-
-test "a list is made of live addresses and single commas, and only a use has one" {
-  expect mistake_in(
-    "alloc 1 8 a\n{each("use 1,", "use ,1", "use 1,,1", "use 1, 1", "use 1,x", "free 1,1", "alloc 2,3 8")} u"
-  ) == :bad_address
-  expect mistake_in("alloc 1 8 a\nuse {each("1,2", "2,1")} u") == :not_live
 }
 
 test "a realloc is the last use of one block and the first of the next, even at address 0" {
@@ -67,36 +54,6 @@ test "a realloc that can't be read, or can't have happened, is refused" {
   )
 
   expect mistake_in("alloc 1 8 a\nalloc 2 8 a\n{row}") == mistake
-}
-
-test parse_address {
-  "0", false                    => 0
-  "0xfF", false                 => 255
-  "0xffffffffffffffff", false   => u64.max_value()
-  "18446744073709551615", false => u64.max_value()
-  "0x10000000000000000", false  => none
-  "18446744073709551616", false => none
-  "0x", false                   => none
-  "0xg", false                  => none
-  "-1", false                   => none
-  "", false                     => none
-  "(nil)", false                => none
-  "(nil)", true                 => 0
-}
-
-test "a row that can't be read is refused" {
-  expect mistake_in("malloc 1 8 a") == :unknown_action
-  expect mistake_in("use") == :bad_address
-  expect mistake_in("alloc 1 -8 a") == :bad_size
-  expect mistake_in("alloc 1 9223372036854775808 a") == :bad_size
-  expect mistake_in("alloc 1 8") == :no_line
-  expect mistake_in("alloc 1 8 a\nfree 1") == :no_line
-
-  var parser = Parser()
-  expect parser.add_row(concat(["alloc 1 8 ", [0xff]])) fails BadRow {
-    number: 1,
-    mistake: :not_utf8,
-  }
 }
 
 test "an event that can't have happened is refused" {
@@ -198,51 +155,6 @@ test "an event that's joined to the end of a comment is part of the comment" {
   expect parse("alloc 1 8 a\n# next phaseuse 1 b").events.size == 1
 }
 
-test "the first # after a blank starts a note, and the line is what comes before it" {
-  (rest, line) = each(
-    ("job.c:34 # t=1600139", "job.c:34"),
-    ("frame #3", "frame"),
-    ("a\t#", "a"),
-    ("a \u{c}\t # b # c #", "a"),
-    ("Job#run:4", "Job#run:4"),
-    ("my job#2.rb## #8", "my job#2.rb##"),
-    ("a\u{c}#b", "a\u{c}#b"),
-    ("reuse 2 # b", "reuse 2"),
-  )
-
-  expect parse("alloc 1 8 {rest}").lines == [line]
-}
-
-test "a note needn't be UTF-8, but the line before it has to be" {
-  var parser = Parser()
-  parser.add_row(concat(["alloc 1 8 a # ", [0xff]]))
-  expect parser.finish().lines == ["a"]
-
-  parser = Parser()
-  expect parser.add_row(concat(["alloc 1 8 ", [0xff], " # b"])) fails BadRow {
-    number: 1,
-    mistake: :not_utf8,
-  }
-}
-
-test "what comes before a note has to be a whole row" {
-  row = each(
-    "use",
-    "use 1",
-    "use 1,",
-    "free 0",
-    "alloc 2",
-    "alloc 2 8",
-    "realloc 1",
-    "realloc 1 2 8",
-  )
-  note = each(" # hot", "\t#", "\u{c} #1 2 8 a", " # use 1 b")
-  has_pointers = each(true, false)
-  refusal = first_bad_row("alloc 1 8 a\n{row}", has_pointers)
-  expect refusal?.number == 2
-  expect first_bad_row("alloc 1 8 a\n{row}{note}", has_pointers) == refusal
-}
-
 test "a note that may have swallowed the next row is refused, even on a row that's skipped" {
   row = each("use 1 a", "free 0 a", "use 99 a")
   note = each("", " ", " t=7", " use ", " # ")
@@ -266,31 +178,6 @@ test "a note that only resembles an event is ignored" {
   expect parse("alloc 1 8 a # {note}").lines == ["a"]
 }
 
-fn pick(edit rng: random.Rng, choices: [Text]) -> Text { choices[rng.below(choices.size)] }
-
-fn spelled_address(number: Int, edit rng: random.Rng) -> Text {
-  address = if number % 2 == 0 { u64(number) } else { u64.max_value() - u64(number) }
-  pick(edit rng, ["{address}", "0x{address.hex(1)}"])
-}
-
-// Writes an event in any of the ways that a trace may, with a name that can look like part of one.
-fn spelled(row: model.Row, edit rng: random.Rng) -> Text {
-  addresses = row.named().map(named => spelled_address(named.address, edit rng))
-  var fields: List<Text> = [row.action, addresses.join(if row.has_size() { " \t" } else { "," })]
-  if row.has_size() { fields.push("{row.size}") }
-
-  margins: List<Text> = ["", "", "", " ", "\t", "\r", "\u{c}"]
-  var text = pick(edit rng, margins)
-  for field in fields { text.add(field + pick(edit rng, [" ", "\t", " \t "])) }
-  text.add(pick(edit rng, [row.line, "my file.c:3", "é", "a#", "7", "0x", "free", "reuse 2"]))
-  text + pick(edit rng, margins)
-}
-
-fn spelled_rows(seed: u32) -> List<Text> {
-  var rng = random.new(seed)
-  model.random_rows(seed, 12).map(row => spelled(row, edit rng))
-}
-
 // The text of these rows, with `joint` in place of the line feed that ends the row with this
 // number.
 fn joined_after(rows: [Text], number: Int, joint: Str) -> Text {
@@ -305,28 +192,6 @@ test "a trace is read whole, but is refused wherever two events lose their line 
   for number in 1..rows.size {
     expect first_bad_row(joined_after(rows, number, joint))?.number == number
   }
-}
-
-// Gives most rows a note, of words that can look like part of an event.
-fn with_notes(rows: [Text], seed: u32) -> List<Text> {
-  var rng = random.new(seed)
-  rows.map(row => {
-    if rng.below(4) == 0 { return row }
-    var text = row.trim_end() + pick(edit rng, [" #", "\t#", "\u{c} \t#"])
-    for _ in 0..rng.below(4) {
-      text.add(pick(edit rng, ["t=7", " é", "#", " #", "\t", " use", " re", " alloc 2 x"]))
-    }
-
-    text + pick(edit rng, ["", "", " ", "\r", " free 2", " alloc 2 8"])
-  })
-}
-
-test "notes change nothing that's read" (seed: u32) {
-  rows = spelled_rows(seed)
-  plain = parse(rows.join("\n"))
-  noted = parse(with_notes(rows, seed).join("\n"))
-  expect noted.lines == plain.lines
-  expect samples.text_of(noted, noted.events) == samples.text_of(plain, plain.events)
 }
 
 test "a note never hides an event whose line feed was lost" (seed: u32) {
