@@ -48,7 +48,12 @@ fn find_note(text: [u8]) -> Int? {
 // Also returns the rest of the row, which names its line.
 pub inline fn parse_request(text: [u8], allows_nil: Bool) -> (Request, [u8]) fails Mistake {
   (verb_word, after_verb) = cut_word(text)
-  verb = parse_verb(verb_word) else fail :unknown_action
+  parse_fields(parse_verb(verb_word) else fail :unknown_action, after_verb, allows_nil)
+}
+
+// The same, for a row whose verb has been read.
+pub inline fn parse_fields(verb: Verb, after_verb: [u8], allows_nil: Bool) -> (Request, [u8])
+    fails Mistake {
   (address_word, rest) = cut_word(after_verb)
   address = parse_address(address_word, allows_nil) else {
     if verb is not :use { fail :bad_address }

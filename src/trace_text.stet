@@ -1,7 +1,8 @@
 // Reads a trace from its text, a row at a time.
+import ./joined_rows { ends_in_event, holds_event, holds_row_end }
 import ./memory { Memory, Range, range_of }
 import ./mistake { BadRow, Mistake }
-import ./row_form { Request, Verb, cut_note, cut_word, parse_addresses, parse_request }
+import ./row_form { Request, cut_note, parse_request }
 import ./trace { BlockId, LineId, Trace }
 
 // A row that's been read, but whose addresses haven't been looked up yet.
@@ -43,7 +44,7 @@ pub fn Parser.finish(take self) -> Trace fails BadRow {
 
 // Returns none for a blank row, a comment or a row that's skipped.
 inline fn Parser.parse_row(edit self, text: [u8]) -> Row? fails Mistake {
-  if text.has('\r') { fail :run_together }
+  if holds_row_end(text) { fail :run_together }
   if text.is_empty() or text[0] == '#' { return none }
 
   (written, name, known_line) = @parse_at_known_line(text) else @parse_with_note(text)
@@ -215,46 +216,4 @@ fn Parser.add_line(edit self, name: [u8]) -> LineId {
   line = @trace.add_line(name.utf8() else panic("the name has been checked"))
   @line_ids[name] = line
   line
-}
-
-// Whether a line's name holds the start of another row: an action, addresses and something more.
-// The action may end a longer word, since nothing parts it from the name that it was joined to.
-fn holds_event(name: [u8]) -> Bool {
-  var rest = name
-  while not rest.is_empty() {
-    (word, after_word) = cut_word(rest)
-    if Verb.all.any(verb => word.ends_with(verb.name)) {
-      (addresses, after_addresses) = cut_word(after_word)
-      if parse_addresses(addresses, allows_nil: true) is not none
-          and not after_addresses.is_empty() {
-        return true
-      }
-    }
-
-    rest = after_word
-  }
-
-  false
-}
-
-// Whether a note ends in a whole event's row, as it does if its own row lost its line feed. Notes
-// are free text, so this asks for more than `holds_event` does, and lets `alloc 2 failed` pass.
-fn ends_in_event(note: [u8]) -> Bool {
-  var rest = note
-  while not rest.is_empty() {
-    (word, after_word) = cut_word(rest)
-    for verb in Verb.all {
-      if word.ends_with(verb.name) and is_event(rest[word.size - verb.name.size..]) { return true }
-    }
-
-    rest = after_word
-  }
-
-  false
-}
-
-// Whether this has the form of an event's row, with a line before any note of its own.
-fn is_event(text: [u8]) -> Bool {
-  (_, name) = parse_request(text, allows_nil: true) catch _ { return false }
-  not name.is_empty() and name[0] != '#'
 }
