@@ -29,8 +29,12 @@ fn any_verb_in(text: [u8], starts_row: fn(Verb, [u8]) -> Bool) -> Bool {
   var rest = text
   while not rest.is_empty() {
     (word, after_word) = cut_word(rest)
-    for verb in Verb.all {
-      if word.ends_with(verb.name) and starts_row(verb, after_word) { return true }
+
+    // Few words end in a verb, and this test rules out the others faster than the loop does.
+    if Verb.all.any(verb => word.ends_with(verb.name)) {
+      for verb in Verb.all {
+        if word.ends_with(verb.name) and starts_row(verb, after_word) { return true }
+      }
     }
 
     rest = after_word
