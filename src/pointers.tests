@@ -1,12 +1,80 @@
-// Drawn traces of real pointers, each with the answer that a table of every byte gives.
+// How a trace of real pointers is read.
 import random
 import ./confirm
 import ./mistake { BadRow }
 import ./plan
-import ./samples { parse, text_of }
+import ./samples { first_bad_row, parse, text_of }
+import ./trace_text { Parser }
+
+test "a block has to have room, and is freed by its start" {
+  (row, mistake) = each(
+    ("alloc 0 8 a", Mistake.starts_at_zero),
+    ("realloc 0 0 8 a", Mistake.starts_at_zero),
+    ("alloc (nil) 0 a", Mistake.starts_at_zero),
+    ("realloc 16 0 1 a", Mistake.starts_at_zero),
+    ("realloc 17 0 0 a", Mistake.not_a_start),
+    ("alloc 0xfffffffffffffff8 9 a", Mistake.beyond_64_bits),
+    ("alloc 23 0 a", Mistake.overlap),
+    ("alloc 1 99 a", Mistake.overlap),
+    ("realloc 16 16 17 a", Mistake.overlap),
+    ("realloc 17 64 8 a", Mistake.not_a_start),
+    ("free 17 f", Mistake.not_a_start),
+    ("free 99 f", Mistake.not_a_start),
+    ("alloc 99 {1 << 62} a", Mistake.too_many_bytes),
+  )
+
+  text = "alloc 16 8 a\nalloc 32 0 a\n{row}\nnonsense"
+  expect first_bad_row(text, has_pointers: true) == BadRow { number: 3, mistake }
+}
+
+test "a block may end at the last address" {
+  trace = parse("alloc 0xfffffffffffffff8 8 a\nuse 0xffffffffffffffff u", has_pointers: true)
+  expect text_of(trace, trace.events[1..]) == "use 0xfffffffffffffff8 u\n"
+}
+
+test "a skipped row's form is checked, but its line doesn't appear" {
+  skipped = each("free 0", "realloc 0 0 0", "use 0", "use 98,99")
+  trace = parse("{skipped} b\n{skipped} c\nalloc 1 8 a\nuse 1 b", has_pointers: true)
+  expect trace.lines == ["a", "b"] and trace.events.size == 2
+
+  expect first_bad_row(skipped, has_pointers: true)?.mistake == :no_line
+  expect first_bad_row("{skipped} ause 1,2 b", has_pointers: true)?.mistake == :run_together
+  var parser = Parser(has_pointers: true)
+  expect parser.add_row(concat(["{skipped} ", [0xff]])) fails BadRow {
+    number: 1,
+    mistake: :not_utf8,
+  }
+}
+
+test "(nil) is 0 wherever an address can stand with pointers, and a bad address without" {
+  row = each(
+    "alloc @ 8",
+    "use @",
+    "use @,16",
+    "use 16,@",
+    "free @",
+    "realloc @ 32 8",
+    "realloc 16 @ 8",
+    "realloc 16 @ 0",
+    "realloc @ @ 0",
+  )
+  text = "alloc 16 8 a\n{row} a{each("", " # t=7")}"
+  (nil, zero) = (text.replace("@", "(nil)"), text.replace("@", "0"))
+  expect first_bad_row(nil) == BadRow { number: 2, mistake: :bad_address }
+  expect first_bad_row(
+    text.replace("@", each("nil", "(nil)0", "0x(nil)", "(NIL)")),
+    has_pointers: true,
+  ) == BadRow { number: 2, mistake: :bad_address }
+
+  expect first_bad_row(nil, has_pointers: true) == first_bad_row(zero, has_pointers: true)
+  if first_bad_row(zero, has_pointers: true) is none {
+    expect parse(nil, has_pointers: true) == parse(zero, has_pointers: true)
+  }
+}
 
 const address_count = 48
 
+// A drawn trace of real pointers, with the answer that a table of every byte gives.
 type Job {
   owners: List<Int?> = List.filled(address_count, none),  // the start of each byte's live block
   was_covered: List<Bool> = List.filled(address_count, false),
