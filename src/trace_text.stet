@@ -1,24 +1,17 @@
 // Reads a trace from its text, a row at a time.
 import ./joined_rows { ends_in_event, holds_event, holds_row_end }
+import ./lookup { Lookup, Row }
 import ./memory { Memory }
 import ./mistake { BadRow, Mistake }
 import ./pointers { follow_pointers }
 import ./row_form { Request, cut_note, parse_request }
-import ./trace { BlockId, LineId, Trace }
-
-// A row that's been read, but whose addresses haven't been looked up yet.
-data Row { number: Int, request: Request, line: LineId }
-
-// Addresses are looked up a batch at a time. In a loop that does nothing else, the processor can
-// wait for several cache misses at once.
-const batch_size = 1024
+import ./trace { LineId, Trace }
 
 pub type Parser {
   trace: Trace = Trace(),
-  live: Map<u64, BlockId> = Map(),
   memory: Memory?,  // It's only there if addresses are real pointers, and not mere names.
   line_ids: Map<List<u8>, LineId> = Map(),
-  batch: List<Row> = [],
+  lookup: Lookup = Lookup(),
   rows_read: Int = 0,
 }
 
@@ -30,16 +23,16 @@ pub fn Parser.new(has_pointers: Bool = false) -> Parser {
 pub fn Parser.add_row(edit self, row: [u8]) fails BadRow {
   @rows_read += 1
   parsed = @parse_row(row.trim()) catch mistake {
-    @add_batch()
+    // A row that's still waiting to be looked up may have an earlier mistake.
+    @lookup.flush(edit @trace)
     fail BadRow { number: @rows_read, mistake }
   }
 
-  @batch.push(parsed else return)
-  if @batch.size == batch_size { @add_batch() }
+  @lookup.add(edit @trace, parsed else return)
 }
 
 pub fn Parser.finish(take self) -> Trace fails BadRow {
-  @add_batch()
+  @lookup.flush(edit @trace)
   take @trace
 }
 
@@ -79,48 +72,6 @@ fn Parser.parse_with_note(self, text: [u8]) -> (Request, [u8], LineId?) fails Mi
   if known_line is none { check_name(name) }
   if ends_in_event(note) { fail :run_together }
   (request, name, known_line)
-}
-
-fn Parser.add_batch(edit self) fails BadRow {
-  for row in @batch {
-    match row.request {
-      :alloc(address, _) | :use(address) | :realloc(address, _, _) | :free(address) =>
-        @prefetch(address)
-      :use_list(addresses) => for address in addresses { @prefetch(address) }
-    }
-  }
-
-  for row in @batch {
-    add_event(edit @trace, edit @live, row) catch mistake {
-      fail BadRow { number: row.number, mistake }
-    }
-  }
-
-  @batch.clear()
-}
-
-inline fn Parser.prefetch(self, address: u64) {
-  if @live.get(address) is some(block) { @trace.blocks.prefetch(block) }
-}
-
-inline fn add_event(edit trace: Trace, edit live: Map<u64, BlockId>, row: Row) {
-  line = row.line
-  match row.request {
-    :alloc(address, size) => {
-      if live.has(address) { fail Mistake.already_live }
-      live[address] = trace.add_alloc(address, size, line)
-    }
-    :use(address) => trace.add_use(live.get(address) else fail Mistake.not_live, line)
-    :use_list(addresses) => {
-      trace.add_uses(addresses.map(address => live.get(address) else fail Mistake.not_live), line)
-    }
-    :realloc(from, to, size) => {
-      ended = live.swap_remove(from) else fail Mistake.not_live
-      if live.has(to) { fail Mistake.already_live }
-      live[to] = trace.add_realloc(ended, to, size, line)
-    }
-    :free(address) => trace.add_free(live.swap_remove(address) else fail Mistake.not_live, line)
-  }
 }
 
 fn check_name(name: [u8]) fails Mistake {

@@ -1,4 +1,5 @@
 import random
+import ./lookup { batch_size }
 import ./model
 import ./samples { first_bad_row, mistake_in, parse }
 import ./trace { Block, Uses }
