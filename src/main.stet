@@ -5,10 +5,10 @@ import cli
 import io
 import ./confirm
 import ./mistake { BadRow }
+import ./parser { Parser }
 import ./plan
 import ./report
 import ./trace { Event, Trace }
-import ./trace_text { Parser }
 import ./writer
 
 // Finds the few lines to change that lower a traced program's memory peak most. Each row of the

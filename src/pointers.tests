@@ -2,9 +2,9 @@
 import random
 import ./confirm
 import ./mistake { BadRow }
+import ./parser { Parser }
 import ./plan
 import ./samples { first_bad_row, parse, text_of }
-import ./trace_text { Parser }
 
 test "a block has to have room, and is freed by its start" {
   (row, mistake) = each(

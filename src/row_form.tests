@@ -1,8 +1,8 @@
 // How rows, addresses and notes may be written.
 import ./mistake { BadRow }
+import ./parser { Parser }
 import ./samples { first_bad_row, mistake_in, parse }
 import ./testing/spellings { spelled_rows, with_notes }
-import ./trace_text { Parser }
 
 test parse_address {
   "0", false                    => 0

@@ -1,7 +1,7 @@
 // Traces for the tests of every module.
 import ./mistake { BadRow, Mistake }
+import ./parser { Parser }
 import ./trace { Event, Trace }
-import ./trace_text { Parser }
 import ./writer
 
 pub fn parse(text: Str, has_pointers: Bool = false) -> Trace {

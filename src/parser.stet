@@ -1,4 +1,11 @@
-// Reads a trace from its text, a row at a time.
+// Reads a trace from its text, a row at a time, and numbers the source lines that it names.
+//
+// Each row goes through these modules, any of which may find a mistake in it:
+//
+//   row_form     reads its verb, addresses, size, line and note
+//   joined_rows  checks that no other row has run into it
+//   pointers     turns its addresses into the starts of blocks, if they're real pointers
+//   lookup       finds its blocks, and adds its event to the trace
 import ./joined_rows { ends_in_event, holds_event, holds_row_end }
 import ./lookup { Lookup, Row }
 import ./memory { Memory }
@@ -6,6 +13,13 @@ import ./mistake { BadRow, Mistake }
 import ./pointers { follow_pointers }
 import ./row_form { Request, cut_note, parse_request }
 import ./trace { LineId, Trace }
+
+// A row whose form has been checked, without its note.
+data CheckedRow {
+  request: Request,
+  name: [u8],           // its line's
+  known_line: LineId?,  // that line's id, if it has one yet
+}
 
 pub type Parser {
   trace: Trace = Trace(),
@@ -41,7 +55,8 @@ inline fn Parser.parse_row(edit self, text: [u8]) -> Row? fails Mistake {
   if holds_row_end(text) { fail :run_together }
   if text.is_empty() or text[0] == '#' { return none }
 
-  (written, name, known_line) = @parse_at_known_line(text) else @parse_with_note(text)
+  checked = @check_quickly(text) else @check_in_full(text)
+  CheckedRow { request: written, name, known_line } = take checked
 
   // A line only gets its id from a row that's an event, since ids settle ties between changes.
   request = if edit @memory is some(memory) {
@@ -53,17 +68,19 @@ inline fn Parser.parse_row(edit self, text: [u8]) -> Row? fails Mistake {
   Row { number: @rows_read, request, line: known_line else @add_line(name) }
 }
 
-// A shortcut for a row that ends in the name of a known line. Such a name holds no note, so a trace
-// without notes is seldom searched for one.
-inline fn Parser.parse_at_known_line(self, text: [u8]) -> (Request, [u8], LineId?)? {
+// A shortcut past `check_in_full`, for a row that ends in the name of a known line. That name has
+// been checked and holds no note, so a trace without notes is seldom searched for one.
+//
+// Returns none for any other row, even one with a mistake. `check_in_full` then finds that again
+// with the note taken off, so that a note never changes which mistake is reported.
+inline fn Parser.check_quickly(self, text: [u8]) -> CheckedRow? {
   from text
 
   (request, name) = parse_request(text, allows_nil: @memory is not none) catch _ { return none }
-  (request, name, try @line_ids.get(name))
+  CheckedRow { request, name, known_line: try @line_ids.get(name) }
 }
 
-// Returns the request, its line's name, and that line's id if it has one yet.
-fn Parser.parse_with_note(self, text: [u8]) -> (Request, [u8], LineId?) fails Mistake {
+fn Parser.check_in_full(self, text: [u8]) -> CheckedRow fails Mistake {
   from text
 
   (event, note) = cut_note(text)
@@ -71,7 +88,7 @@ fn Parser.parse_with_note(self, text: [u8]) -> (Request, [u8], LineId?) fails Mi
   known_line = @line_ids.get(name)
   if known_line is none { check_name(name) }
   if ends_in_event(note) { fail :run_together }
-  (request, name, known_line)
+  CheckedRow { request, name, known_line }
 }
 
 fn check_name(name: [u8]) fails Mistake {

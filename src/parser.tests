@@ -1,3 +1,4 @@
+// The events and blocks that are read from a whole trace, and which mistake it's refused at.
 import random
 import ./lookup { batch_size }
 import ./model
