@@ -3,7 +3,8 @@
 // Whoever moves a line moves it for all its blocks, so this looks at those that aren't idle too.
 part proofs/advice
 
-import ./idle { Change, Kind }
+import ./change { Change, Kind, are_marks_of, change_after, change_before, mark_changes }
+import ./idle
 import ./meaning { blocks_of, is_block_of, is_dropped, outranks, place_for, size_saved }
 import ./plan { Plan, changes_in }
 import ./trace { Block, BlockId, LineId, Time, Trace }
@@ -40,7 +41,7 @@ pub fn for_steps(trace: Trace, plan: Plan) -> List<Advice> {
     are_counts_of(result[at].unused, trace, step.change, changes_in(plan.steps))
   }
 
-  is_made = idle.mark_changes(trace, plan.steps.map(step => step.change))
+  is_made = mark_changes(trace, plan.steps.map(step => step.change))
   blocks = blocks_by_change(trace, is_made)
   List.filled_by(plan.steps.size, at => {
     change = plan.steps[at].change
@@ -87,12 +88,12 @@ fn blocks_by_change(trace: Trace, is_made: [Bool]) -> List<List<BlockId>> {
     }
 
     // A realloc never moves, though its new block may need a free.
-    before = idle.change_before(trace, block).index()
+    before = change_before(trace, block).index()
     if is_made[before] and not trace.is_realloc_at(block.allocated) {
       lists[before].push(BlockId(id))
     }
 
-    after = idle.change_after(trace, block).index()
+    after = change_after(trace, block).index()
     if is_made[after] and not (block.freed is some(freed) and trace.is_realloc_at(freed)) {
       lists[after].push(BlockId(id))
     }
@@ -111,7 +112,7 @@ fn for_step(
   proved require are_ids_of(blocks, trace, blocks_of(trace, change))
   claim has_right_places(result, trace, change, peak)
   claim every made: List<Change> {
-    if idle.are_marks_of(is_made, trace, made) and made.has(change) {
+    if are_marks_of(is_made, trace, made) and made.has(change) {
       are_counts_of(result.unused, trace, change, made)
     }
   }
@@ -143,7 +144,7 @@ fn for_step(
 fn count_unused(trace: Trace, is_made: [Bool], change: Change, blocks: [BlockId]) -> Unused {
   proved require are_ids_of(blocks, trace, blocks_of(trace, change))
   claim every made: List<Change> {
-    if idle.are_marks_of(is_made, trace, made) and made.has(change) {
+    if are_marks_of(is_made, trace, made) and made.has(change) {
       are_counts_of(result, trace, change, made)
     }
   }
@@ -155,7 +156,7 @@ fn count_unused(trace: Trace, is_made: [Bool], change: Change, blocks: [BlockId]
   match change.kind {
     :allocate_later => Unused { dropped: unused.size }
     :free_earlier => {
-      gone = unused.count(id => is_made[idle.change_before(trace, trace.blocks[id]).index()])
+      gone = unused.count(id => is_made[change_before(trace, trace.blocks[id]).index()])
       prove every made: List<Change> {
         own_unused.count(block => is_still_freed(trace, made, block))
           == own_unused.size - own_unused.count(block => is_dropped(trace, made, block))

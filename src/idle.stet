@@ -4,18 +4,12 @@
 // A block is held from the event that allocates it through the one that frees it, or through the
 // trace's end. Its idle stretches lie on either side of its uses and never overlap, so what one
 // change saves doesn't depend on which others are made.
+import ./change { Change, all_changes, change_after, change_before }
 import ./meaning {
   area_saved, bytes_saved, idle_length, is_already_freed, longest_idle, size_saved,
 }
 import ./profile { Builder, Profile, Span, bytes_in }
-import ./trace { Block, BlockId, LineId, Time, Trace, is_use_of }
-
-pub type Kind =
-  | allocate_later  // Allocate the line's blocks just before their first use.
-  | free_earlier    // Free the blocks that the line frees just after their last use.
-  | add_free        // Free the blocks that the line allocates and leaks, just after their last use.
-
-pub data Change { line: LineId, kind: Kind }
+import ./trace { Block, BlockId, Time, Trace, is_use_of }
 
 pub data Totals {
   blocks: Int = 0,
@@ -73,52 +67,6 @@ pub proof fn no_block_is_idle_at_a_use(trace: Trace, time: Time, id: BlockId) {
   spec block = trace.blocks[id]
   claim if stretch_before(block, trace.end()) is some(stretch) { stretch.until <= time }
   claim if stretch_after(block, trace.end()) is some(stretch) { time < stretch.from }
-}
-
-pub fn change_before(trace: Trace, block: Block) -> Change {
-  Change { line: trace.line_at(block.allocated), kind: :allocate_later }
-}
-
-pub fn change_after(trace: Trace, block: Block) -> Change {
-  match block.freed {
-    some(freed) => Change { line: trace.line_at(freed), kind: :free_earlier }
-    none => Change { line: trace.line_at(block.allocated), kind: :add_free }
-  }
-}
-
-// Numbers the changes from 0, by line and then by kind.
-pub fn Change.index(self) -> Int { Int(@line) * Kind.all.size + Int(@kind) }
-
-// Lists every change that can be named in a trace, at its index.
-pub fn all_changes(trace: Trace) -> List<Change> {
-  claim result.size == trace.lines.size * Kind.all.size
-  claim every index, change in result { change.index() == index }
-
-  kinds = Kind.all.size
-  List.filled_by(trace.lines.size * kinds, index => Change {
-    line: LineId(index / kinds),
-    kind: Kind.all[index % kinds],
-  })
-}
-
-// Returns whether each of `all_changes` is one of these.
-pub fn mark_changes(trace: Trace, changes: [Change]) -> List<Bool> {
-  claim are_marks_of(result, trace, changes)
-
-  var is_made = List.filled(all_changes(trace).size, false)
-  for at, change in changes {
-    invariant are_marks_of(is_made, trace, changes[..at])
-
-    is_made[change.index()] = true
-  }
-
-  is_made
-}
-
-pub spec fn are_marks_of(marks: [Bool], trace: Trace, changes: [Change]) -> Bool {
-  marks.size == trace.lines.size * Kind.all.size and every change: Change {
-    if change.index() < marks.size { marks[change.index()] == changes.has(change) }
-  }
 }
 
 type Tally { change: Change, totals: Totals = Totals {}, savings: Builder = Builder() }

@@ -2,7 +2,7 @@
 //
 // None of this runs. It's written apart from the code that it judges, and calls none of that code,
 // so that one slip can't change both.
-import ./idle { Change, Kind }
+import ./change { Change, Kind }
 import ./trace { Block, Event, LineId, Realloc, Trace, ends, starts }
 
 pub type Stage = unallocated | live | freed

@@ -1,8 +1,9 @@
 // Chooses changes greedily, one step at a time.
 part proofs/plan
 
+import ./change { Change }
 import ./curve { Curve, Peak }
-import ./idle { Change, Group, Totals }
+import ./idle { Group, Totals }
 import ./meaning {
   area_saved, bytes_held, bytes_saved, has_every_change, idle_length, peak_with, size_held,
 }

@@ -2,9 +2,9 @@
 import printf
 import unicode
 import ./advice { Advice }
+import ./change { Kind }
 import ./confirm { Outcome }
 import ./curve { Peak }
-import ./idle { Kind }
 import ./plan { Plan, Step }
 import ./trace { LineId, Trace }
 

@@ -4,7 +4,7 @@
 // is a separate check on a plan.
 part proofs/rewrite
 
-import ./idle { Change }
+import ./change { Change, change_after, change_before, mark_changes }
 import ./meaning {
   Stage, alloc_change, free_change, makes_sense, stage, live_bytes, most_held_before, peak_of,
   peak_with, bytes_held, is_dropped, is_held, size_held, rise, passing_bytes, size_of,
@@ -41,12 +41,12 @@ spec fn are_moves_of(moves: [Moves], trace: Trace, changes: [Change]) -> Bool {
 fn find_moves(trace: Trace, changes: [Change]) -> List<Moves> {
   claim are_moves_of(result, trace, changes)
 
-  is_made = idle.mark_changes(trace, changes)
+  is_made = mark_changes(trace, changes)
   trace.blocks.map(
     block => moves_if(
       block,
-      is_later: is_made[idle.change_before(trace, block).index()],
-      is_earlier: is_made[idle.change_after(trace, block).index()],
+      is_later: is_made[change_before(trace, block).index()],
+      is_earlier: is_made[change_after(trace, block).index()],
     )
   )
 }

@@ -1,4 +1,5 @@
 import random
+import ./change { all_changes }
 import ./model { Edit }
 import ./plan
 import ./samples { parse, text_of }
@@ -15,7 +16,7 @@ test "every kind of change, worked by hand" {
     free 0x3 f
     free 0x1 f
     """)
-  expect text_of(trace, apply(trace, idle.all_changes(trace))) == """
+  expect text_of(trace, apply(trace, all_changes(trace))) == """
     alloc 0x2 20 leak
     use 0x2 first
     alloc 0x1 10 a
@@ -39,7 +40,7 @@ test "events that move go in the order of their use's row, and those next to it 
     free 0x1 f
     free 0x2 f
     """)
-  expect text_of(trace, apply(trace, idle.all_changes(trace))) == """
+  expect text_of(trace, apply(trace, all_changes(trace))) == """
     alloc 0x4 10 a
     alloc 0x2 10 a
     alloc 0x3 10 leak
@@ -62,7 +63,7 @@ test "a realloc never moves, though its old block's allocation and its new block
     use 0x2 u
     free 0x3 a
     """)
-  expect text_of(trace, apply(trace, idle.all_changes(trace))) == """
+  expect text_of(trace, apply(trace, all_changes(trace))) == """
     alloc 0x1 10 a
     realloc 0x1 0x3 30 grow
     free 0x3 a
@@ -84,7 +85,7 @@ test "any set of changes gives the model's trace, which still makes sense" (seed
   rows = model.random_rows(seed, Int(seed % 61))
   var rng = random.new(seed)
   trace = parse(model.text_of(rows))
-  changes = idle.all_changes(trace).filter(_ => rng.below(2) == 0)
+  changes = all_changes(trace).filter(_ => rng.below(2) == 0)
   edits = changes.map(change => Edit { line: trace.lines[change.line], kind: change.kind.name })
   text = text_of(trace, apply(trace, changes))
   expect text == model.text_of(model.apply(rows, edits))
