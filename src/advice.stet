@@ -11,11 +11,13 @@ import ./trace { Block, BlockId, LineId, Time, Trace }
 
 // A block's place is the line of the use that its allocation or free would go next to.
 pub data Advice {
-  place: LineId?,        // that of the best block that's used
-  elsewhere: Int,        // how many blocks have another place
-  other_place: LineId?,  // that of the best of those
+  place: LineId?,  // that of the best block that's used
+  elsewhere: Elsewhere?,
   unused: Unused,
 }
+
+// How many of a step's blocks have another place, and that of the best of them.
+pub data Elsewhere { blocks: Size, place: LineId }
 
 // How many of a step's blocks are never used, by what becomes of them.
 pub data Unused {
@@ -57,7 +59,7 @@ pub proof fn one_place_suits_all(
   peak: Int,
   block: Block,
 ) {
-  require has_right_places(advice, trace, change, peak) and advice.other_place is none
+  require has_right_places(advice, trace, change, peak) and advice.elsewhere is none
   require trace.blocks.has(block) and is_block_of(trace, change, block) and block.uses is not none
   claim advice.place is not none and place_for(trace, change, block) == advice.place
 
@@ -133,10 +135,10 @@ fn for_step(
     own_used.filter(block => place_for(trace, change, block) != place),
   )
 
+  other_place = best_place(trace, change, others, peak)
   Advice {
     place,
-    elsewhere: others.size,
-    other_place: best_place(trace, change, others, peak),
+    elsewhere: other_place.map(line => Elsewhere { blocks: others.size, place: line }),
     unused: count_unused(trace, is_made, change, blocks),
   }
 }

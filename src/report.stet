@@ -1,7 +1,7 @@
 // The report, as text for a person to read.
 import printf
 import unicode
-import ./advice { Advice }
+import ./advice { Advice, Elsewhere }
 import ./change { Kind }
 import ./confirm { Outcome }
 import ./curve { Peak }
@@ -54,9 +54,9 @@ fn step_details(trace: Trace, step: Step, advice: Advice, previous: Peak) -> Lis
     details.push("Where: just {side} the {end} use, such as {line_name(trace, line)}")
   }
 
-  if advice.other_place is some(line) {
-    others = advice.elsewhere.with_noun("block")
-    details.push("Also:  {others} {end} used elsewhere, such as {line_name(trace, line)}")
+  if advice.elsewhere is some(Elsewhere { blocks, place }) {
+    others = blocks.with_noun("block")
+    details.push("Also:  {others} {end} used elsewhere, such as {line_name(trace, place)}")
   }
 
   unused = advice.unused

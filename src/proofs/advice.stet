@@ -20,8 +20,8 @@ spec fn has_right_places(advice: Advice, trace: Trace, change: Change, peak: Int
   used = blocks_of(trace, change).filter(block => block.uses is not none)
   others = used.filter(block => place_for(trace, change, block) != advice.place)
   is_best_place(advice.place, trace, change, peak, used)
-    and advice.elsewhere == others.size
-    and is_best_place(advice.other_place, trace, change, peak, others)
+    and (advice.elsewhere?.blocks else 0) == others.size
+    and is_best_place(advice.elsewhere?.place, trace, change, peak, others)
 }
 
 spec fn is_still_freed(trace: Trace, made: [Change], block: Block) -> Bool {
