@@ -5,7 +5,9 @@ part proofs/advice
 
 import ./change { Change, Kind, are_marks_of, change_after, change_before, mark_changes }
 import ./idle
-import ./meaning { blocks_of, is_block_of, is_dropped, outranks, place_for, size_saved }
+import ./meaning {
+  blocks_of, is_already_freed, is_block_of, is_dropped, outranks, place_for, size_saved,
+}
 import ./plan { Plan, changes_in }
 import ./trace { Block, BlockId, LineId, Time, Trace }
 
@@ -13,18 +15,28 @@ import ./trace { Block, BlockId, LineId, Time, Trace }
 pub data Advice {
   place: LineId?,  // that of the best block that's used
   elsewhere: Elsewhere?,
-  unused: Unused,
+  counts: Counts,
 }
 
 // How many of a step's blocks have another place, and that of the best of them.
 pub data Elsewhere { blocks: Size, place: LineId }
 
-// How many of a step's blocks are never used, by what becomes of them.
-pub data Unused {
+// The counts in a step's `Check:` and `Skip:` rows.
+pub data Counts {
+  // These are the step's blocks that are never used, each of which is in one count.
   dropped: Size = 0,
   still_to_free: Size = 0,
   dropped_by_another: Size = 0,
   given_no_free: Size = 0,  // whether or not another step drops them
+
+  // An added free would free these twice, so they aren't the step's blocks at all.
+  already_freed: Size = 0,  // whether or not another step drops them
+}
+
+// What a change finds at its line.
+data LineBlocks {
+  ids: List<BlockId> = [],  // the change's own blocks
+  already_freed: Size = 0,
 }
 
 // Returns the advice for each of a plan's steps.
@@ -40,7 +52,7 @@ pub fn for_steps(trace: Trace, plan: Plan) -> List<Advice> {
   }
 
   claim every at, step in plan.steps {
-    are_counts_of(result[at].unused, trace, step.change, changes_in(plan.steps))
+    are_counts_of(result[at].counts, trace, step.change, changes_in(plan.steps))
   }
 
   is_made = mark_changes(trace, plan.steps.map(step => step.change))
@@ -68,65 +80,64 @@ pub proof fn one_place_suits_all(
   prove every other in others { place_for(trace, change, other) is not none }
 }
 
-// Lists the blocks of each change that's made, at its index. One pass serves all of a plan's steps.
-fn blocks_by_change(trace: Trace, is_made: [Bool]) -> List<List<BlockId>> {
+// Finds the blocks of each change that's made, at its index. One pass serves all of a plan's steps.
+fn blocks_by_change(trace: Trace, is_made: [Bool]) -> List<LineBlocks> {
   claim result.size == is_made.size
   claim every change: Change {
     if is_made.get(change.index()) == true {
-      are_ids_of(result[change.index()], trace, blocks_of(trace, change))
+      are_found_in(result[change.index()], trace, change, trace.blocks)
     }
   }
 
-  var lists = List.filled(is_made.size, List<BlockId>())
+  var found = List.filled(is_made.size, LineBlocks {})
   for id, block in trace.blocks {
-    invariant lists.size == is_made.size and every change: Change {
+    invariant found.size == is_made.size and every change: Change {
       if is_made.get(change.index()) == true {
-        are_ids_of(
-          lists[change.index()],
-          trace,
-          trace.blocks[..id].filter(block => is_block_of(trace, change, block)),
-        )
+        are_found_in(found[change.index()], trace, change, trace.blocks[..id])
       }
     }
 
     // A realloc never moves, though its new block may need a free.
     before = change_before(trace, block).index()
     if is_made[before] and not trace.is_realloc_at(block.allocated) {
-      lists[before].push(BlockId(id))
+      found[before].ids.push(BlockId(id))
     }
 
     after = change_after(trace, block).index()
     if is_made[after] and not (block.freed is some(freed) and trace.is_realloc_at(freed)) {
-      lists[after].push(BlockId(id))
+      found[after].ids.push(BlockId(id))
     }
+
+    add_free = Change { line: trace.line_at(block.allocated), kind: :add_free }.index()
+    if is_made[add_free] and block.freed is not none { found[add_free].already_freed += 1 }
   }
 
-  lists
+  found
 }
 
 fn for_step(
   trace: Trace,
   is_made: [Bool],
   change: Change,
-  blocks: [BlockId],
+  blocks: LineBlocks,
   peak: Time,
 ) -> Advice {
-  proved require are_ids_of(blocks, trace, blocks_of(trace, change))
+  proved require are_found_in(blocks, trace, change, trace.blocks)
   claim has_right_places(result, trace, change, peak)
   claim every made: List<Change> {
     if are_marks_of(is_made, trace, made) and made.has(change) {
-      are_counts_of(result.unused, trace, change, made)
+      are_counts_of(result.counts, trace, change, made)
     }
   }
 
-  used = blocks.filter(id => trace.blocks[id].uses is not none)
+  used = blocks.ids.filter(id => trace.blocks[id].uses is not none)
   place = best_place(trace, change, used, peak)
   others = used.filter(id => place_of(trace, change.kind, trace.blocks[id]) != place)
 
   // Filtering the ids picks the same blocks as the claim's filters do.
   spec own = blocks_of(trace, change)
   spec own_used = own.filter(block => block.uses is not none)
-  proof filter_by_id(blocks, trace, own, block => block.uses is not none)
+  proof filter_by_id(blocks.ids, trace, own, block => block.uses is not none)
   prove are_ids_of(used, trace, own_used)
   proof filter_by_id(used, trace, own_used, block => place_for(trace, change, block) != place)
   prove are_ids_of(
@@ -139,24 +150,24 @@ fn for_step(
   Advice {
     place,
     elsewhere: other_place.map(line => Elsewhere { blocks: others.size, place: line }),
-    unused: count_unused(trace, is_made, change, blocks),
+    counts: count_blocks(trace, is_made, change, blocks),
   }
 }
 
-fn count_unused(trace: Trace, is_made: [Bool], change: Change, blocks: [BlockId]) -> Unused {
-  proved require are_ids_of(blocks, trace, blocks_of(trace, change))
+fn count_blocks(trace: Trace, is_made: [Bool], change: Change, blocks: LineBlocks) -> Counts {
+  proved require are_found_in(blocks, trace, change, trace.blocks)
   claim every made: List<Change> {
     if are_marks_of(is_made, trace, made) and made.has(change) {
       are_counts_of(result, trace, change, made)
     }
   }
 
-  unused = blocks.filter(id => trace.blocks[id].uses is none)
+  unused = blocks.ids.filter(id => trace.blocks[id].uses is none)
   spec own_unused = blocks_of(trace, change).filter(block => block.uses is none)
-  proof filter_by_id(blocks, trace, blocks_of(trace, change), block => block.uses is none)
+  proof filter_by_id(blocks.ids, trace, blocks_of(trace, change), block => block.uses is none)
   prove are_ids_of(unused, trace, own_unused)
   match change.kind {
-    :allocate_later => Unused { dropped: unused.size }
+    :allocate_later => Counts { dropped: unused.size }
     :free_earlier => {
       gone = unused.count(id => is_made[change_before(trace, trace.blocks[id]).index()])
       prove every made: List<Change> {
@@ -166,9 +177,9 @@ fn count_unused(trace: Trace, is_made: [Bool], change: Change, blocks: [BlockId]
         dropped_or_freed(trace, made, own_unused)
       }
 
-      Unused { still_to_free: unused.size - gone, dropped_by_another: gone }
+      Counts { still_to_free: unused.size - gone, dropped_by_another: gone }
     }
-    :add_free => Unused { given_no_free: unused.size }
+    :add_free => Counts { given_no_free: unused.size, already_freed: blocks.already_freed }
   }
 }
 

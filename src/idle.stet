@@ -5,9 +5,7 @@
 // trace's end. Its idle stretches lie on either side of its uses and never overlap, so what one
 // change saves doesn't depend on which others are made.
 import ./change { Change, all_changes, change_after, change_before }
-import ./meaning {
-  area_saved, bytes_saved, idle_length, is_already_freed, longest_idle, size_saved,
-}
+import ./meaning { area_saved, bytes_saved, idle_length, longest_idle, size_saved }
 import ./profile { Builder, Profile, Span, bytes_in }
 import ./trace { Block, BlockId, Time, Trace, is_use_of }
 
@@ -16,9 +14,6 @@ pub data Totals {
   bytes: Int = 0,
   longest: Int = 0,  // in events
   area: i128 = 0,    // in bytes times events
-
-  // The line's other blocks that an added free would free twice.
-  already_freed: Int = 0,
 }
 
 pub data Group { change: Change, totals: Totals, savings: Profile }
@@ -30,7 +25,6 @@ pub spec fn are_totals_of(totals: Totals, trace: Trace, change: Change, blocks: 
     and totals.bytes
       == blocks.sum(block => if idle_length(trace, change, block) > 0 { block.size } else { 0 })
     and totals.longest == longest_idle(trace, change, blocks)
-    and totals.already_freed == blocks.count(block => is_already_freed(trace, change, block))
 }
 
 // Whether a group's totals and savings are those of the trace's blocks.
@@ -125,11 +119,6 @@ fn tally_stretches(trace: Trace) -> List<Tally> {
 
     if stretch_after(block, end) is some(stretch) {
       tallies[change_after(trace, block).index()].add(block, stretch)
-    }
-
-    if block.freed is not none {
-      add_free = Change { line: trace.line_at(block.allocated), kind: :add_free }
-      tallies[add_free.index()].totals.already_freed += 1
     }
   }
 

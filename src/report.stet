@@ -59,20 +59,20 @@ fn step_details(trace: Trace, step: Step, advice: Advice, previous: Peak) -> Lis
     details.push("Also:  {others} {end} used elsewhere, such as {line_name(trace, place)}")
   }
 
-  unused = advice.unused
-  counts = [
-    ("Check:", unused.dropped, "with no recorded use would never be allocated"),
-    ("Skip: ", totals.already_freed, "that the program already frees"),
-    ("Skip: ", unused.still_to_free, "with no recorded use, which this line still has to free"),
+  counts = advice.counts
+  rows = [
+    ("Check:", counts.dropped, "with no recorded use would never be allocated"),
+    ("Skip: ", counts.already_freed, "that the program already frees"),
+    ("Skip: ", counts.still_to_free, "with no recorded use, which this line still has to free"),
     (
       "Skip: ",
-      unused.dropped_by_another,
+      counts.dropped_by_another,
       "that another step drops, which this line then must not free",
     ),
-    ("Skip: ", unused.given_no_free, "with no recorded use for a free to follow"),
+    ("Skip: ", counts.given_no_free, "with no recorded use for a free to follow"),
   ]
 
-  for (label, count, which) in counts {
+  for (label, count, which) in rows {
     if count > 0 { details.push("{label} {count.with_noun("block")} {which}") }
   }
 

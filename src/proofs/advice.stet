@@ -36,14 +36,15 @@ proof fn dropped_or_freed(trace: Trace, made: [Change], blocks: [Block]) {
 }
 
 // Whether each of a step's unused blocks is in one count, which is true once these changes are
-// made.
-spec fn are_counts_of(counts: Unused, trace: Trace, change: Change, made: [Change]) -> Bool {
+// made, and the blocks that are already freed are counted as they were recorded.
+spec fn are_counts_of(counts: Counts, trace: Trace, change: Change, made: [Change]) -> Bool {
   unused = blocks_of(trace, change).filter(block => block.uses is none)
   gone = unused.count(block => is_dropped(trace, made, block))
   freed = unused.count(block => is_still_freed(trace, made, block))
   leaks = unused.count(block => block.freed is none)
   counts.dropped + counts.still_to_free + counts.dropped_by_another + counts.given_no_free
       == unused.size
+    and counts.already_freed == trace.blocks.count(block => is_already_freed(trace, change, block))
     and match change.kind {
       :allocate_later => counts.dropped == gone
       :free_earlier => counts.still_to_free == freed and counts.dropped_by_another == gone
@@ -57,6 +58,11 @@ spec fn block_at(trace: Trace, id: Int) -> Block {
 
 spec fn are_ids_of(ids: [BlockId], trace: Trace, blocks: [Block]) -> Bool {
   ids.map(id => block_at(trace, id)) == blocks and every id in ids { id < trace.blocks.size }
+}
+
+spec fn are_found_in(found: LineBlocks, trace: Trace, change: Change, blocks: [Block]) -> Bool {
+  are_ids_of(found.ids, trace, blocks.filter(block => is_block_of(trace, change, block)))
+    and found.already_freed == blocks.count(block => is_already_freed(trace, change, block))
 }
 
 proof fn filter_by_id(ids: [BlockId], trace: Trace, blocks: [Block], keep: fn(Block) -> Bool) {
