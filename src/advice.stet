@@ -97,7 +97,8 @@ fn blocks_by_change(trace: Trace, is_made: [Bool]) -> List<LineBlocks> {
       }
     }
 
-    // A realloc never moves, though its new block may need a free.
+    // A realloc never moves, though its new block may need a free. It has no idle stretch, but
+    // blocks without one count here too, so it has to be left out by a test of its own.
     before = change_before(trace, block).index()
     if is_made[before] and not trace.is_realloc_at(block.allocated) {
       found[before].ids.push(BlockId(id))

@@ -39,19 +39,32 @@ pub fn held(block: Block, end: Time) -> Span {
   Span { from: block.allocated, until: (block.freed else end) + 1 }
 }
 
-// Returns none if the allocation is already as late as it can be.
+// Returns none if the allocation is already as late as it can be. A realloc always is, since it's
+// its new block's first use.
 pub fn stretch_before(block: Block, end: Time) -> Span? {
   uses = block.uses else return held(block, end)
   if uses.first <= block.allocated + 1 { return none }
   Span { from: block.allocated, until: uses.first }
 }
 
-// Returns none if the free is already as early as it can be.
+// Returns none if the free is already as early as it can be. A realloc always is, since it's its
+// old block's last use.
 pub fn stretch_after(block: Block, end: Time) -> Span? {
   uses = try block.uses
   freed = block.freed else end
   if freed <= uses.last + 1 { return none }
   Span { from: uses.last + 1, until: freed + 1 }
+}
+
+// So neither function has to test for a realloc to leave it alone.
+pub proof fn no_stretch_moves_a_realloc(trace: Trace, id: BlockId) {
+  require id < trace.blocks.size
+
+  spec block = trace.blocks[id]
+  claim if trace.is_realloc_at(block.allocated) { stretch_before(block, trace.end()) is none }
+  claim if block.freed is some(freed) and trace.is_realloc_at(freed) {
+    stretch_after(block, trace.end()) is none
+  }
 }
 
 pub proof fn no_block_is_idle_at_a_use(trace: Trace, time: Time, id: BlockId) {
