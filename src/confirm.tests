@@ -1,6 +1,6 @@
 import sim
 import tasks
-import ./samples { parse }
+import ./testing/traces { parse }
 
 test "a plan that promises the wrong peak is never confirmed" {
   trace = parse("alloc 1 8 a\nalloc 2 4 b\nuse 2 u\nfree 2 f\nuse 1 u")

@@ -1,5 +1,5 @@
 import random
-import ./model { Placed, plain_start }
+import ./testing/plain_heap { Placed, plain_start }
 
 test "the smallest hole is reused, and neighbors merge" {
   var heap = BestFit()

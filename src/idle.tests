@@ -1,4 +1,4 @@
-import ./samples { parse }
+import ./testing/traces { parse }
 
 // Describes each group by its change and the bytes that it saves at each time.
 fn savings_in(text: Str) -> List<Text> {

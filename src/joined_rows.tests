@@ -1,7 +1,7 @@
 // Which names, notes and comments are taken for rows that have run together.
 import ./mistake { BadRow, Mistake }
-import ./samples { first_bad_row, mistake_in, parse }
 import ./testing/spellings { spelled_rows, with_notes }
+import ./testing/traces { first_bad_row, mistake_in, parse }
 
 test "a name is refused only if it has an action, blanks, a valid address and another blank" {
   refused = each("use 2 b", "reuse\t0xF \tb", "malloc 2 in f", "use use 2 b", "free x use 2 b")

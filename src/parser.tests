@@ -1,8 +1,9 @@
 // The events and blocks that are read from a whole trace, and which mistake it's refused at.
 import random
 import ./lookup { batch_size }
-import ./model
-import ./samples { first_bad_row, mistake_in, parse }
+import ./testing/drawn
+import ./testing/row { Row, text_of_rows }
+import ./testing/traces { first_bad_row, mistake_in, parse, text_of }
 import ./trace { Block, Uses }
 
 test "a block's life is read from its events" {
@@ -27,7 +28,7 @@ test "a list of addresses is one event, and a use of each block" {
   trace = parse("alloc 1 8 a\nalloc 2 8 a\nuse 2,0x1,0x2 u\nuse 2,2 u")
   expect trace.blocks.map(block => block.uses)
     == [Uses { first: 2, last: 2 }, Uses { first: 2, last: 3 }]
-  expect samples.text_of(trace, trace.events[2..]) == "use 0x2,0x1 u\nuse 0x2 u\n"
+  expect text_of(trace, trace.events[2..]) == "use 0x2,0x1 u\nuse 0x2 u\n"
 }
 
 test "a realloc is the last use of one block and the first of the next, even at address 0" {
@@ -39,7 +40,7 @@ test "a realloc is the last use of one block and the first of the next, even at 
 
 test "without pointers, a realloc to address 0 and 0 bytes is still a realloc" {
   trace = parse("alloc 1 8 a\nrealloc 1 0 0 r\nuse 0 u")
-  expect samples.text_of(trace, trace.events[1..]) == "realloc 0x1 0x0 0 r\nuse 0x0 u\n"
+  expect text_of(trace, trace.events[1..]) == "realloc 0x1 0x0 0 r\nuse 0x0 u\n"
 }
 
 test "a realloc that can't be read, or can't have happened, is refused" {
@@ -76,7 +77,7 @@ test "the first mistake is the one that's reported, wherever a batch ends" {
 }
 
 // Finds the first mistake by going through the rows with a plain list of live addresses.
-fn plain_bad_row(rows: [model.Row]) -> BadRow? {
+fn plain_bad_row(rows: [Row]) -> BadRow? {
   var live = List<Int>()
   for at, row in rows {
     number = at + 1
@@ -105,7 +106,7 @@ fn plain_bad_row(rows: [model.Row]) -> BadRow? {
 test "a trace with rows lost, repeated or swapped is refused at its first mistake, or read whole" (
   seed: u32,
 ) {
-  var rng = random.new(seed), rows = model.random_rows(seed, each(12, 2 * batch_size + 50))
+  var rng = random.new(seed), rows = drawn.random_rows(seed, each(12, 2 * batch_size + 50))
   for _ in 0..rng.below(4) {
     at = rng.below(rows.size)
     match rng.below(4) {
@@ -116,11 +117,11 @@ test "a trace with rows lost, repeated or swapped is refused at its first mistak
     }
   }
 
-  text = model.text_of(rows)
+  text = text_of_rows(rows)
   expect first_bad_row(text) == plain_bad_row(rows)
   if plain_bad_row(rows) is none {
     trace = parse(text)
-    expect samples.text_of(trace, trace.events) == text
+    expect text_of(trace, trace.events) == text
   }
 }
 

@@ -1,5 +1,7 @@
-import ./model { Choice, Edit }
-import ./samples { parse }
+import ./testing/drawn
+import ./testing/model { Choice, Edit }
+import ./testing/row { text_of_rows }
+import ./testing/traces { parse }
 
 fn steps_for(text: Str, max_changes: Size) -> List<Text> {
   trace = parse(text)
@@ -54,8 +56,8 @@ test "an empty trace needs no changes" {
 }
 
 test "the plan is the model's" (seed: u32) {
-  rows = each(model.random_rows(seed, Int(seed % 47)), model.phased_rows(seed))
-  trace = parse(model.text_of(rows))
+  rows = each(drawn.random_rows(seed, Int(seed % 47)), drawn.phased_rows(seed))
+  trace = parse(text_of_rows(rows))
   limit = each(1, 3, 20)
   plan = choose(trace, limit)
   choices = plan.steps.map(step => {

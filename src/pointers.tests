@@ -4,7 +4,7 @@ import ./confirm
 import ./mistake { BadRow }
 import ./parser { Parser }
 import ./plan
-import ./samples { first_bad_row, parse, text_of }
+import ./testing/traces { first_bad_row, parse, text_of }
 
 test "a block has to have room, and is freed by its start" {
   (row, mistake) = each(

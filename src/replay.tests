@@ -1,7 +1,10 @@
 import sim
 import tasks
-import ./model
-import ./samples { parse }
+import ./testing/drawn
+import ./testing/model
+import ./testing/plain_heap
+import ./testing/row { Named, Row, text_of_rows }
+import ./testing/traces { parse }
 
 test "a hole that's too small makes the heap larger than the live bytes" {
   trace = parse("alloc 1 30 a\nalloc 2 10 a\nuse 1 u\nfree 1 f\nalloc 3 40 a")
@@ -16,16 +19,16 @@ test "a realloc places its new block first, unless it keeps its address" {
 
 test "a replay agrees with the model" (seed: u32) {
   scale = each(1, 13, (1 << 47) + 1)
-  rows = model.random_rows(seed, 200).map(row => model.Row {
+  rows = drawn.random_rows(seed, 200).map(row => Row {
     ..row,
     size: row.size * scale,
-    ended: row.ended.map(ended => model.Named { ..ended, size: ended.size * scale }),
+    ended: row.ended.map(ended => Named { ..ended, size: ended.size * scale }),
   })
 
-  trace = parse(model.text_of(rows))
+  trace = parse(text_of_rows(rows))
   expect run(trace, trace.events) == Replay {
     peak: model.peak_of(rows),
-    heap_size: model.heap_size_of(rows),
+    heap_size: plain_heap.heap_size_of(rows),
     uses: rows.count(row => row.action == "use" or row.action == "realloc"),
   }
 }

@@ -1,7 +1,9 @@
 import ./confirm
-import ./model
 import ./plan
-import ./samples { parse }
+import ./testing/drawn
+import ./testing/model
+import ./testing/row { Row, text_of_rows }
+import ./testing/traces { parse }
 
 fn report_on(text: Str, max_changes: Size = 5) -> Text {
   trace = parse(text)
@@ -116,13 +118,13 @@ test "a line's name can't control the terminal" {
 }
 
 // The model's traces never have 1 KiB live, so these are all in plain bytes.
-fn plain_peak_row(rows: [model.Row], bytes: Int, place: Int) -> Text {
+fn plain_peak_row(rows: [Row], bytes: Int, place: Int) -> Text {
   if bytes == 0 { return "Peak:  0 bytes" }
   "Peak:  {bytes.with_noun("byte")} at event {place + 1}, {rows[place].line}"
 }
 
 test "the report gives the model's changes, places, gains and peaks" (seed: u32) {
-  rows = model.random_rows(seed, each(Int(seed % 47), 46))
+  rows = drawn.random_rows(seed, each(Int(seed % 47), 46))
   var peak = model.peak_of(rows), place = model.place_of_peak(rows, rows, [])
   var expected: List<Text> = [plain_peak_row(rows, peak, place)]
   for at, choice in model.greedy(rows, 5) {
@@ -150,7 +152,7 @@ test "the report gives the model's changes, places, gains and peaks" (seed: u32)
     (peak, place) = (choice.peak, choice.place)
   }
 
-  shown = report_on(model.text_of(rows)).lines().map(row => row.trim()).filter(row => {
+  shown = report_on(text_of_rows(rows)).lines().map(row => row.trim()).filter(row => {
     row.get(1) == '.' or ["Peak:", "Where:", "Also:", "Gain:"].any(label => row.starts_with(label))
   })
 
@@ -166,8 +168,8 @@ fn count_in(step: Str, ending: Str) -> Int {
 }
 
 test "each step says how many of its line's blocks it would free twice or leak" (seed: u32) {
-  rows = model.random_rows(seed, Int(seed % 47))
-  paragraphs = report_on(model.text_of(rows)).split_text("\n\n").list()
+  rows = drawn.random_rows(seed, Int(seed % 47))
+  paragraphs = report_on(text_of_rows(rows)).split_text("\n\n").list()
   changes = model.greedy(rows, 5).map(choice => choice.change)
   saved = model.apply(rows, changes)
   for at, change in changes {
@@ -188,8 +190,8 @@ fn place_in(row: Str) -> Text {
 }
 
 test "each used block of a step has the place that Where names, or Also counts it" (seed: u32) {
-  rows = model.random_rows(seed, each(8, 20, 46))
-  paragraphs = report_on(model.text_of(rows)).split_text("\n\n").list()
+  rows = drawn.random_rows(seed, each(8, 20, 46))
+  paragraphs = report_on(text_of_rows(rows)).split_text("\n\n").list()
   for at, choice in model.greedy(rows, 5) {
     step = paragraphs[at + 1]
     places = model.places_of(rows, choice.change)
@@ -248,9 +250,9 @@ test "an empty block saves nothing at the peak, so a larger one that isn't idle 
 }
 
 test "each unused block of a step is in one row, which is true of the saved trace" (seed: u32) {
-  rows = model.random_rows(seed, each(8, 20, 46))
+  rows = drawn.random_rows(seed, each(8, 20, 46))
   limit = each(2, 20)
-  paragraphs = report_on(model.text_of(rows), limit).split_text("\n\n").list()
+  paragraphs = report_on(text_of_rows(rows), limit).split_text("\n\n").list()
   changes = model.greedy(rows, limit).map(choice => choice.change)
   saved = model.apply(rows, changes)
   for at, change in changes {

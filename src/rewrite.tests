@@ -1,8 +1,10 @@
 import random
 import ./change { all_changes }
-import ./model { Edit }
 import ./plan
-import ./samples { parse, text_of }
+import ./testing/drawn
+import ./testing/model { Edit }
+import ./testing/row { text_of_rows }
+import ./testing/traces { parse, text_of }
 
 test "every kind of change, worked by hand" {
   trace = parse("""
@@ -82,31 +84,31 @@ fn uses_of(rows: Str) -> List<Text> {
 }
 
 test "any set of changes gives the model's trace, which still makes sense" (seed: u32) {
-  rows = model.random_rows(seed, Int(seed % 61))
+  rows = drawn.random_rows(seed, Int(seed % 61))
   var rng = random.new(seed)
-  trace = parse(model.text_of(rows))
+  trace = parse(text_of_rows(rows))
   changes = all_changes(trace).filter(_ => rng.below(2) == 0)
   edits = changes.map(change => Edit { line: trace.lines[change.line], kind: change.kind.name })
   text = text_of(trace, apply(trace, changes))
-  expect text == model.text_of(model.apply(rows, edits))
+  expect text == text_of_rows(model.apply(rows, edits))
 
   // The parser would refuse a use of a block that isn't live.
   saved = parse(text)
-  expect uses_of(text_of(saved, saved.events)) == uses_of(model.text_of(rows))
+  expect uses_of(text_of(saved, saved.events)) == uses_of(text_of_rows(rows))
   expect plan.choose(saved, 0).start.bytes == model.peak_of(model.apply(rows, edits))
 }
 
 // It's too long for the model's search, and makes a deeper tree.
 test "each step's peak, and its place, are those of its rewritten trace" (seed: u32) {
-  recorded = model.random_rows(seed, 600)
-  trace = parse(model.text_of(recorded))
+  recorded = drawn.random_rows(seed, 600)
+  trace = parse(text_of_rows(recorded))
   var changes = List<Change>(), edits = List<Edit>()
   for step in plan.choose(trace, 20).steps {
     changes.push(step.change)
     made = Edit { line: trace.lines[step.change.line], kind: step.change.kind.name }
     edits.push(made)
     rows = model.apply(recorded, edits)
-    expect text_of(trace, apply(trace, changes)) == model.text_of(rows)
+    expect text_of(trace, apply(trace, changes)) == text_of_rows(rows)
     expect step.peak.bytes == model.peak_of(rows)
     expect step.peak.time == model.place_of_peak(recorded, rows, edits)
   }

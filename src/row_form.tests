@@ -1,8 +1,8 @@
 // How rows, addresses and notes may be written.
 import ./mistake { BadRow }
 import ./parser { Parser }
-import ./samples { first_bad_row, mistake_in, parse }
 import ./testing/spellings { spelled_rows, with_notes }
+import ./testing/traces { first_bad_row, mistake_in, parse, text_of }
 
 test parse_address {
   "0", false                    => 0
@@ -91,5 +91,5 @@ test "notes change nothing that's read" (seed: u32) {
   plain = parse(rows.join("\n"))
   noted = parse(with_notes(rows, seed).join("\n"))
   expect noted.lines == plain.lines
-  expect samples.text_of(noted, noted.events) == samples.text_of(plain, plain.events)
+  expect text_of(noted, noted.events) == text_of(plain, plain.events)
 }

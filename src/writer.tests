@@ -1,4 +1,4 @@
-import ./samples { parse, text_of }
+import ./testing/traces { parse, text_of }
 
 test "a trace is written as it was read" {
   text =

@@ -1,6 +1,7 @@
 // Drawn rows of text, spelled in all the ways that a trace allows, with notes or without.
 import random
-import ../model
+import ./drawn
+import ./row { Row }
 
 fn pick(edit rng: random.Rng, choices: [Text]) -> Text { choices[rng.below(choices.size)] }
 
@@ -10,7 +11,7 @@ fn spelled_address(number: Int, edit rng: random.Rng) -> Text {
 }
 
 // Writes an event in any of the ways that a trace may, with a name that can look like part of one.
-fn spelled(row: model.Row, edit rng: random.Rng) -> Text {
+fn spelled(row: Row, edit rng: random.Rng) -> Text {
   addresses = row.named().map(named => spelled_address(named.address, edit rng))
   var fields: List<Text> = [row.action, addresses.join(if row.has_size() { " \t" } else { "," })]
   if row.has_size() { fields.push("{row.size}") }
@@ -24,7 +25,7 @@ fn spelled(row: model.Row, edit rng: random.Rng) -> Text {
 
 pub fn spelled_rows(seed: u32) -> List<Text> {
   var rng = random.new(seed)
-  model.random_rows(seed, 12).map(row => spelled(row, edit rng))
+  drawn.random_rows(seed, 12).map(row => spelled(row, edit rng))
 }
 
 // Gives most rows a note, of words that can look like part of an event.

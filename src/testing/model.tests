@@ -1,114 +1,11 @@
 // A slow, plain version of the spec, which calls nothing in the program. It tries each change by
 // moving events in a list, and adding up the live bytes again.
-import random
-
-pub data Row {
-  action: Text,
-  block: Int,
-  address: Int,
-  size: Int,
-  line: Text,
-  others: List<Named> = [],  // the further blocks of a use
-  ended: Named? = none,      // the old block of a realloc
-}
-
-pub data Named { block: Int, address: Int, size: Int }
-
-// The blocks of a row, in the order that it names them.
-pub fn Row.named(self) -> List<Named> {
-  own = Named { block: @block, address: @address, size: @size }
-  if @ended is some(ended) { [ended, own] } else { [own] + @others }
-}
-
-// Where a row names a block, if it's a use of that block.
-fn Row.rank_of(self, block: Int) -> Int? {
-  if @action == "alloc" or @action == "free" { return none }
-  if @ended is some(ended) { return [ended.block, @block].find(block) }
-  if @block == block { return 0 }
-  1 + try @others.find_where(other => other.block == block)
-}
-
-pub fn Row.has_size(self) -> Bool { @action == "alloc" or @action == "realloc" }
+import ./row { Row }
 
 // `kind` is "allocate_later", "free_earlier" or "add_free".
 pub data Edit { line: Text, kind: Text }
 
 pub data Choice { change: Edit, area: Int, peak: Int, place: Int }
-
-// Few addresses, lines and sizes make for many ties, and lines that both allocate and free.
-pub fn random_rows(seed: u32, count: Int) -> List<Row> {
-  var rng = random.new(seed), rows = List<Row>(), live = Map<Int, Row>()
-  addresses = 1 + rng.below(8)
-  lines = 1 + rng.below(6)
-  sizes = [2, 4, 100][rng.below(3)]
-  has_lists = rng.below(2) == 0
-  has_reallocs = rng.below(2) == 0
-  for block in 0..count {
-    address = rng.below(addresses)
-    line = "l{rng.below(lines)}"
-    var row = match live.get(address) {
-      some(alloc) if has_reallocs and rng.below(4) == 0 => {
-        other = rng.below(addresses)
-        Row {
-          action: "realloc",
-          block,
-          address: if live.has(other) { address } else { other },
-          size: rng.below(sizes),
-          line,
-          ended: alloc.named()[0],
-        }
-      }
-      some(alloc) => Row { ..alloc, action: if rng.below(3) == 0 { "free" } else { "use" }, line }
-      none => Row { action: "alloc", block, address, size: rng.below(sizes), line }
-    }
-
-    if has_lists and row.action == "use" {
-      row.others = live.values().flat_map(other => other.named())
-      row.others.retain(other => other.address != address and rng.below(3) == 0)
-      rng.shuffle(edit row.others)
-    }
-
-    if row.action == "free" or row.action == "realloc" { _ = live.swap_remove(address) }
-    if row.has_size() { live[row.address] = Row { ..row, ended: none } }
-    rows.push(row)
-  }
-
-  rows
-}
-
-// A job whose phases each allocate their buffers at the top, and free them at the bottom. Often no
-// single change lowers its peak.
-pub fn phased_rows(seed: u32) -> List<Row> {
-  var rng = random.new(seed), rows = List<Row>()
-  for _ in 0..1 + rng.below(3) {
-    var buffers = List<Row>()
-    for address in 0..2 + rng.below(2) {
-      size = [0, 1, 10, 10, 30][rng.below(5)]
-      buffers.push(Row { action: "alloc", block: rows.size + address, address, size, line: "" })
-    }
-
-    rows.extend(buffers)
-    for action in ["use", "free"] {
-      rng.shuffle(edit buffers)
-      for buffer in buffers { rows.push(Row { ..buffer, action }) }
-    }
-  }
-
-  for at in 0..rows.size { rows[at].line = "l{at}" }
-  rows
-}
-
-pub fn text_of(rows: [Row]) -> Text {
-  var text = ""
-  for row in rows {
-    size = if row.has_size() { " {row.size}" } else { "" }
-    addresses =
-      row.named().map(named => "0x{named.address}").join(if row.has_size() { " " } else { "," })
-    text.add("{row.action} {addresses}{size} {row.line}\n")
-  }
-
-  text
-}
 
 pub fn peak_of(rows: [Row]) -> Int {
   var live = 0, peak = 0
@@ -336,37 +233,4 @@ pub fn greedy(recorded: [Row], limit: Int) -> List<Choice> {
   if peak_of(rows) == peak_of(recorded) { return [] }
   choices.truncate(choices.count(choice => choice.peak > peak_of(rows)) + 1)
   choices
-}
-
-pub data Placed { start: Int, end: Int, bytes: Int }
-
-// Finds the best gap by looking between all the live blocks.
-pub fn plain_start(live: [Placed], room: Int) -> Int {
-  var gaps = List<(Int, Int)>(), end = 0
-  for block in live.sorted_by(block => block.start) {
-    if block.start - end >= room { gaps.push((block.start - end, end)) }
-    end = block.end
-  }
-
-  (_, start) = gaps.min() else return end
-  start
-}
-
-pub fn heap_size_of(rows: [Row]) -> Int {
-  var live = Map<Int, Placed>(), highest = 0
-  for row in rows {
-    if row.action == "free" { _ = live.swap_remove(row.block) }
-    if not row.has_size() { continue }
-    if row.ended is some(ended) and ended.address == row.address {
-      _ = live.swap_remove(ended.block)
-    }
-
-    room = max((row.size + 15) / 16, 1) * 16
-    start = plain_start(live.values(), room)
-    live[row.block] = Placed { start, end: start + room, bytes: row.size }
-    highest = max(highest, start + room)
-    if row.ended is some(ended) { _ = live.swap_remove(ended.block) }
-  }
-
-  highest
 }

@@ -1,8 +1,8 @@
-// Traces for the tests of every module.
-import ./mistake { BadRow, Mistake }
-import ./parser { Parser }
-import ./trace { Event, Trace }
-import ./writer
+// Helpers that take a test's text into the program's own types, and bring its answers back out.
+import ../mistake { BadRow, Mistake }
+import ../parser { Parser }
+import ../trace { Event, Trace }
+import ../writer
 
 pub fn parse(text: Str, has_pointers: Bool = false) -> Trace {
   var parser = Parser(has_pointers)

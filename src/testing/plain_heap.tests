@@ -1,0 +1,35 @@
+// A slow, plain best-fit heap, which calls nothing in the program.
+import ./row { Row }
+
+pub data Placed { start: Int, end: Int, bytes: Int }
+
+// Finds the best gap by looking between all the live blocks.
+pub fn plain_start(live: [Placed], room: Int) -> Int {
+  var gaps = List<(Int, Int)>(), end = 0
+  for block in live.sorted_by(block => block.start) {
+    if block.start - end >= room { gaps.push((block.start - end, end)) }
+    end = block.end
+  }
+
+  (_, start) = gaps.min() else return end
+  start
+}
+
+pub fn heap_size_of(rows: [Row]) -> Int {
+  var live = Map<Int, Placed>(), highest = 0
+  for row in rows {
+    if row.action == "free" { _ = live.swap_remove(row.block) }
+    if not row.has_size() { continue }
+    if row.ended is some(ended) and ended.address == row.address {
+      _ = live.swap_remove(ended.block)
+    }
+
+    room = max((row.size + 15) / 16, 1) * 16
+    start = plain_start(live.values(), room)
+    live[row.block] = Placed { start, end: start + room, bytes: row.size }
+    highest = max(highest, start + room)
+    if row.ended is some(ended) { _ = live.swap_remove(ended.block) }
+  }
+
+  highest
+}
