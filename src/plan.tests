@@ -1,7 +1,7 @@
 import ./testing/drawn
-import ./testing/model { Choice, Edit }
+import ./testing/model { Choice }
 import ./testing/row { text_of_rows }
-import ./testing/traces { parse }
+import ./testing/traces { edit_of, parse }
 
 fn steps_for(text: Str, max_changes: Size) -> List<Text> {
   trace = parse(text)
@@ -61,7 +61,7 @@ test "the plan is the model's" (seed: u32) {
   limit = each(1, 3, 20)
   plan = choose(trace, limit)
   choices = plan.steps.map(step => {
-    change = Edit { line: trace.lines[step.change.line], kind: step.change.kind.name }
+    change = edit_of(trace, step.change)
     Choice { change, area: Int(step.totals.area), peak: step.peak.bytes, place: step.peak.time }
   })
 

@@ -128,10 +128,10 @@ test "the report gives the model's changes, places, gains and peaks" (seed: u32)
   var peak = model.peak_of(rows), place = model.place_of_peak(rows, rows, [])
   var expected: List<Text> = [plain_peak_row(rows, peak, place)]
   for at, choice in model.greedy(rows, 5) {
-    (heading, side, end) = match choice.change.kind[..] {
-      "allocate_later" => ("Allocate later at", "before", "first")
-      "free_earlier" => ("Free earlier at", "after", "last")
-      else => ("Add a free for the blocks from", "after", "last")
+    (heading, side, end) = match choice.change.kind {
+      :allocate_later => ("Allocate later at", "before", "first")
+      :free_earlier => ("Free earlier at", "after", "last")
+      :add_free => ("Add a free for the blocks from", "after", "last")
     }
 
     expected.push("{at + 1}. {heading} {choice.change.line}")
@@ -265,10 +265,10 @@ test "each unused block of a step is in one row, which is true of the saved trac
     not_to_free = count_in(step, "must not free")
     passed_over = count_in(step, "for a free to follow")
     expect dropped + to_free + not_to_free + passed_over == fates.size
-    expect (dropped, to_free, not_to_free, passed_over) == match change.kind[..] {
-      "allocate_later" => (gone, 0, 0, 0)
-      "free_earlier" => (0, freed, gone, 0)
-      else => (0, 0, 0, fates.size - freed)
+    expect (dropped, to_free, not_to_free, passed_over) == match change.kind {
+      :allocate_later => (gone, 0, 0, 0)
+      :free_earlier => (0, freed, gone, 0)
+      :add_free => (0, 0, 0, fates.size - freed)
     }
   }
 }

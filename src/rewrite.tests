@@ -4,7 +4,7 @@ import ./plan
 import ./testing/drawn
 import ./testing/model { Edit }
 import ./testing/row { text_of_rows }
-import ./testing/traces { parse, text_of }
+import ./testing/traces { edit_of, parse, text_of }
 
 test "every kind of change, worked by hand" {
   trace = parse("""
@@ -88,7 +88,7 @@ test "any set of changes gives the model's trace, which still makes sense" (seed
   var rng = random.new(seed)
   trace = parse(text_of_rows(rows))
   changes = all_changes(trace).filter(_ => rng.below(2) == 0)
-  edits = changes.map(change => Edit { line: trace.lines[change.line], kind: change.kind.name })
+  edits = changes.map(change => edit_of(trace, change))
   text = text_of(trace, apply(trace, changes))
   expect text == text_of_rows(model.apply(rows, edits))
 
@@ -105,8 +105,7 @@ test "each step's peak, and its place, are those of its rewritten trace" (seed: 
   var changes = List<Change>(), edits = List<Edit>()
   for step in plan.choose(trace, 20).steps {
     changes.push(step.change)
-    made = Edit { line: trace.lines[step.change.line], kind: step.change.kind.name }
-    edits.push(made)
+    edits.push(edit_of(trace, step.change))
     rows = model.apply(recorded, edits)
     expect text_of(trace, apply(trace, changes)) == text_of_rows(rows)
     expect step.peak.bytes == model.peak_of(rows)

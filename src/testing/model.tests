@@ -2,8 +2,10 @@
 // moving events in a list, and adding up the live bytes again.
 import ./row { Row }
 
-// `kind` is "allocate_later", "free_earlier" or "add_free".
-pub data Edit { line: Text, kind: Text }
+pub type Kind = allocate_later | free_earlier | add_free
+
+// A change, as the model names it.
+pub data Edit { line: Text, kind: Kind }
 
 pub data Choice { change: Edit, area: Int, peak: Int, place: Int }
 
@@ -58,7 +60,7 @@ pub fn place_of_peak(recorded: [Row], rewritten: [Row], changes: [Edit]) -> Int 
   row = rewritten[count - 1]
   allocated = recorded.find(row) else panic("only an allocation or a realloc raises the peak")
   if row.action == "realloc" { return allocated }
-  if not changes.has(Edit { line: row.line, kind: "allocate_later" }) { return allocated }
+  if not changes.has(Edit { line: row.line, kind: :allocate_later }) { return allocated }
 
   first = first_use(recorded, row.block) else panic("an unused block would be dropped")
   if first == allocated + 1 { allocated } else { first }
@@ -68,10 +70,10 @@ pub fn place_of_peak(recorded: [Row], rewritten: [Row], changes: [Edit]) -> Int 
 // block may need a free.
 fn rows_of(rows: [Row], change: Edit) -> List<Row> {
   rows.filter(
-    row => row.line == change.line and match change.kind[..] {
-      "allocate_later" => row.action == "alloc"
-      "free_earlier" => row.action == "free"
-      else => row.has_size()
+    row => row.line == change.line and match change.kind {
+      :allocate_later => row.action == "alloc"
+      :free_earlier => row.action == "free"
+      :add_free => row.has_size()
     }
   )
 }
@@ -87,19 +89,19 @@ pub fn apply(rows: [Row], changes: [Edit]) -> List<Row> {
   for change in changes {
     for row in rows_of(rows, change) {
       at = rows.find(row) else panic("the row came from this list")
-      match (change.kind[..], first_use(rows, row.block), last_use(rows, row.block)) {
-        ("allocate_later", some(first), _) if first != at + 1 => {
+      match (change.kind, first_use(rows, row.block), last_use(rows, row.block)) {
+        (:allocate_later, some(first), _) if first != at + 1 => {
           places[at] = beside(rows, first, -1, row.block)
         }
-        ("allocate_later", none, _) => dropped.push(row.block)
-        ("free_earlier", _, some(last)) if last != at - 1 => {
+        (:allocate_later, none, _) => dropped.push(row.block)
+        (:free_earlier, _, some(last)) if last != at - 1 => {
           places[at] = beside(rows, last, 1, row.block)
         }
-        ("add_free", _, some(last)) if end_of(rows, row.block) is none => {
+        (:add_free, _, some(last)) if end_of(rows, row.block) is none => {
           all.push(Row { ..row, action: "free", line: rows[last].line, ended: none })
           places.push(beside(rows, last, 1, row.block))
         }
-        else => {}
+        (:allocate_later, some(_), _) | (:free_earlier, _, _) | (:add_free, _, _) => {}
       }
     }
   }
@@ -113,10 +115,10 @@ pub fn apply(rows: [Row], changes: [Edit]) -> List<Row> {
 pub fn blocks_harmed_by(rows: [Row], change: Edit, saved: [Row]) -> Int {
   rows_of(rows, change).count(row => {
     recorded_frees = Int(end_of(rows, row.block) is not none)
-    frees = match change.kind[..] {
-      "add_free" => recorded_frees + 1
-      "free_earlier" => Int(last_use(rows, row.block) is not none)
-      else => recorded_frees
+    frees = match change.kind {
+      :add_free => recorded_frees + 1
+      :free_earlier => Int(last_use(rows, row.block) is not none)
+      :allocate_later => recorded_frees
     }
 
     frees > 1 or (frees < recorded_frees and saved.any(other => other.block == row.block))
@@ -129,12 +131,12 @@ fn block_area(rows: [Row], change: Edit, row: Row) -> Int {
   allocated = start_of(rows, row.block)
   freed = end_of(rows, row.block)
   end = freed else rows.size
-  gap = match (change.kind[..], first_use(rows, row.block), last_use(rows, row.block)) {
-    ("allocate_later", some(first), _) => first - allocated
-    ("allocate_later", none, _) => end - allocated + 1
-    ("free_earlier", _, some(last)) => end - last
-    ("add_free", _, some(last)) if freed is none => end - last
-    else => 0
+  gap = match (change.kind, first_use(rows, row.block), last_use(rows, row.block)) {
+    (:allocate_later, some(first), _) => first - allocated
+    (:allocate_later, none, _) => end - allocated + 1
+    (:free_earlier, _, some(last)) => end - last
+    (:add_free, _, some(last)) if freed is none => end - last
+    (:free_earlier, _, none) | (:add_free, _, _) => 0
   }
 
   if gap > 1 { row.size * gap } else { 0 }
@@ -149,7 +151,7 @@ fn area_of(rows: [Row], change: Edit) -> Int {
 fn saves_at(rows: [Row], change: Edit, row: Row, place: Int) -> Bool {
   allocated = start_of(rows, row.block)
   end = end_of(rows, row.block) else rows.size
-  side = if change.kind == "allocate_later" { rows[..place + 1] } else { rows[place..] }
+  side = if change.kind is :allocate_later { rows[..place + 1] } else { rows[place..] }
   block_area(rows, change, row) > 0
     and allocated <= place <= end
     and first_use(side, row.block) is none
@@ -161,12 +163,13 @@ fn is_idle_at(rows: [Row], change: Edit, place: Int) -> Bool {
 
 // The rows of a step's blocks, idle or not.
 fn blocks_of(rows: [Row], change: Edit) -> List<Row> {
-  rows_of(rows, change).filter(row => change.kind != "add_free" or end_of(rows, row.block) is none)
+  rows_of(rows, change)
+    .filter(row => change.kind is not :add_free or end_of(rows, row.block) is none)
 }
 
 // The line of the use that a change would put a block's allocation or free next to.
 fn place_of(rows: [Row], change: Edit, block: Int) -> Text? {
-  at = if change.kind == "allocate_later" { first_use(rows, block) } else { last_use(rows, block) }
+  at = if change.kind is :allocate_later { first_use(rows, block) } else { last_use(rows, block) }
   rows[try at].line
 }
 
@@ -195,9 +198,7 @@ pub fn fates_of_unused(rows: [Row], change: Edit, saved: [Row]) -> List<Fate> {
 pub fn all_edits(rows: [Row]) -> List<Edit> {
   var edits = List<Edit>()
   for row in rows {
-    for kind in ["allocate_later", "free_earlier", "add_free"] {
-      edits.push_unique(Edit { line: row.line, kind })
-    }
+    for kind in Kind.all { edits.push_unique(Edit { line: row.line, kind }) }
   }
 
   edits
