@@ -2,7 +2,7 @@
 import random
 import ./lookup { batch_size }
 import ./testing/drawn
-import ./testing/row { Row, text_of_rows }
+import ./testing/row { Row }
 import ./testing/traces { first_bad_row, mistake_in, parse, text_of }
 import ./trace { Block, Uses }
 
@@ -76,28 +76,32 @@ test "the first mistake is the one that's reported, wherever a batch ends" {
   expect first_bad_row(text) == BadRow { number: uses + 2, mistake: :not_live }
 }
 
+data DamagedRow { row: Row, has_bad_verb: Bool = false }
+
+fn DamagedRow.text(self) -> Text {
+  text = @row.text()
+  if @has_bad_verb { "junk" + text[text.find_or_end(' ')..] } else { text }
+}
+
 // Finds the first mistake by going through the rows with a plain list of live addresses.
-fn plain_bad_row(rows: [Row]) -> BadRow? {
+fn plain_bad_row(rows: [DamagedRow]) -> BadRow? {
   var live = List<Int>()
-  for at, row in rows {
-    number = at + 1
-    if row.action == "junk" { return BadRow { number, mistake: :unknown_action } }
-    if row.ended is some(ended) {
-      if not live.has(ended.address) { return BadRow { number, mistake: :not_live } }
-      live.retain(address => address != ended.address)
-    }
-
-    if row.has_size() {
-      if live.has(row.address) { return BadRow { number, mistake: :already_live } }
-      live.push(row.address)
-      continue
-    }
-
-    if row.named().any(named => not live.has(named.address)) {
+  for at, damaged in rows {
+    (number, row) = (at + 1, damaged.row)
+    if damaged.has_bad_verb { return BadRow { number, mistake: :unknown_action } }
+    if row.action is :use(blocks) and blocks.any(block => not live.has(block.address)) {
       return BadRow { number, mistake: :not_live }
     }
 
-    if row.action == "free" { live.retain(address => address != row.address) }
+    if row.ended() is some(block) {
+      if not live.has(block.address) { return BadRow { number, mistake: :not_live } }
+      live.retain(address => address != block.address)
+    }
+
+    if row.started() is some(block) {
+      if live.has(block.address) { return BadRow { number, mistake: :already_live } }
+      live.push(block.address)
+    }
   }
 
   none
@@ -106,18 +110,19 @@ fn plain_bad_row(rows: [Row]) -> BadRow? {
 test "a trace with rows lost, repeated or swapped is refused at its first mistake, or read whole" (
   seed: u32,
 ) {
-  var rng = random.new(seed), rows = drawn.random_rows(seed, each(12, 2 * batch_size + 50))
+  var rng = random.new(seed)
+  var rows = drawn.random_rows(seed, each(12, 2 * batch_size + 50)).map(row => DamagedRow { row })
   for _ in 0..rng.below(4) {
     at = rng.below(rows.size)
     match rng.below(4) {
       0 => _ = rows.remove(at)
       1 => rows.insert(at, rows[rng.below(rows.size)])
       2 => rows.swap(at, rng.below(rows.size))
-      else => rows[at].action = "junk"
+      else => rows[at].has_bad_verb = true
     }
   }
 
-  text = text_of_rows(rows)
+  text = rows.map(row => row.text()).join("")
   expect first_bad_row(text) == plain_bad_row(rows)
   if plain_bad_row(rows) is none {
     trace = parse(text)

@@ -3,7 +3,7 @@ import tasks
 import ./testing/drawn
 import ./testing/model
 import ./testing/plain_heap
-import ./testing/row { Named, Row, text_of_rows }
+import ./testing/row { text_of_rows }
 import ./testing/traces { parse }
 
 test "a hole that's too small makes the heap larger than the live bytes" {
@@ -18,18 +18,12 @@ test "a realloc places its new block first, unless it keeps its address" {
 }
 
 test "a replay agrees with the model" (seed: u32) {
-  scale = each(1, 13, (1 << 47) + 1)
-  rows = drawn.random_rows(seed, 200).map(row => Row {
-    ..row,
-    size: row.size * scale,
-    ended: row.ended.map(ended => Named { ..ended, size: ended.size * scale }),
-  })
-
+  rows = drawn.random_rows(seed, 200, scale: each(1, 13, (1 << 47) + 1))
   trace = parse(text_of_rows(rows))
   expect run(trace, trace.events) == Replay {
     peak: model.peak_of(rows),
     heap_size: plain_heap.heap_size_of(rows),
-    uses: rows.count(row => row.action == "use" or row.action == "realloc"),
+    uses: rows.count(row => row.action is :use(_) | :realloc(_, _)),
   }
 }
 

@@ -1,42 +1,39 @@
 // Traces that are drawn from a seed, and always make sense.
 import random
-import ./row { Row }
+import ./row { Action, Block, Row }
 
-// Few addresses, lines and sizes make for many ties, and lines that both allocate and free.
-pub fn random_rows(seed: u32, count: Int) -> List<Row> {
-  var rng = random.new(seed), rows = List<Row>(), live = Map<Int, Row>()
+// Few addresses, lines and sizes make for many ties, and lines that both allocate and free. Every
+// size is multiplied by `scale`.
+pub fn random_rows(seed: u32, count: Int, scale: Int = 1) -> List<Row> {
+  var rng = random.new(seed), rows = List<Row>(), live = Map<Int, Block>()
   addresses = 1 + rng.below(8)
   lines = 1 + rng.below(6)
   sizes = [2, 4, 100][rng.below(3)]
   has_lists = rng.below(2) == 0
   has_reallocs = rng.below(2) == 0
-  for block in 0..count {
+  for id in 0..count {
     address = rng.below(addresses)
     line = "l{rng.below(lines)}"
-    var row = match live.get(address) {
-      some(alloc) if has_reallocs and rng.below(4) == 0 => {
+    action: Action = match live.get(address) {
+      none => :alloc(Block { id, address, size: rng.below(sizes) * scale })
+      some(block) if has_reallocs and rng.below(4) == 0 => {
         other = rng.below(addresses)
-        Row {
-          action: "realloc",
-          block,
-          address: if live.has(other) { address } else { other },
-          size: rng.below(sizes),
-          line,
-          ended: alloc.named()[0],
-        }
+        new_address = if live.has(other) { address } else { other }
+        :realloc(block, Block { id, address: new_address, size: rng.below(sizes) * scale })
       }
-      some(alloc) => Row { ..alloc, action: if rng.below(3) == 0 { "free" } else { "use" }, line }
-      none => Row { action: "alloc", block, address, size: rng.below(sizes), line }
+      some(block) if rng.below(3) == 0 => :free(block)
+      some(block) if has_lists => {
+        var others = live.values()
+        others.retain(other => other != block and rng.below(3) == 0)
+        rng.shuffle(edit others)
+        :use([block] + others)
+      }
+      some(block) => :use([block])
     }
 
-    if has_lists and row.action == "use" {
-      row.others = live.values().flat_map(other => other.named())
-      row.others.retain(other => other.address != address and rng.below(3) == 0)
-      rng.shuffle(edit row.others)
-    }
-
-    if row.action == "free" or row.action == "realloc" { _ = live.swap_remove(address) }
-    if row.has_size() { live[row.address] = Row { ..row, ended: none } }
+    row = Row { action, line }
+    if row.ended() is some(block) { _ = live.swap_remove(block.address) }
+    if row.started() is some(block) { live[block.address] = block }
     rows.push(row)
   }
 
@@ -46,21 +43,20 @@ pub fn random_rows(seed: u32, count: Int) -> List<Row> {
 // A job whose phases each allocate their buffers at the top, and free them at the bottom. Often no
 // single change lowers its peak.
 pub fn phased_rows(seed: u32) -> List<Row> {
-  var rng = random.new(seed), rows = List<Row>()
+  var rng = random.new(seed), actions = List<Action>()
   for _ in 0..1 + rng.below(3) {
-    var buffers = List<Row>()
+    var buffers = List<Block>()
     for address in 0..2 + rng.below(2) {
       size = [0, 1, 10, 10, 30][rng.below(5)]
-      buffers.push(Row { action: "alloc", block: rows.size + address, address, size, line: "" })
+      buffers.push(Block { id: actions.size + address, address, size })
     }
 
-    rows.extend(buffers)
-    for action in ["use", "free"] {
-      rng.shuffle(edit buffers)
-      for buffer in buffers { rows.push(Row { ..buffer, action }) }
-    }
+    for buffer in buffers { actions.push(:alloc(buffer)) }
+    rng.shuffle(edit buffers)
+    for buffer in buffers { actions.push(:use([buffer])) }
+    rng.shuffle(edit buffers)
+    for buffer in buffers { actions.push(:free(buffer)) }
   }
 
-  for at in 0..rows.size { rows[at].line = "l{at}" }
-  rows
+  List.filled_by(actions.size, at => Row { action: actions[at], line: "l{at}" })
 }

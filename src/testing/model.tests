@@ -1,6 +1,6 @@
 // A slow, plain version of the spec, which calls nothing in the program. It tries each change by
 // moving events in a list, and adding up the live bytes again.
-import ./row { Row }
+import ./row { Block, Row }
 
 pub type Kind = allocate_later | free_earlier | add_free
 
@@ -12,18 +12,21 @@ pub data Choice { change: Edit, area: Int, peak: Int, place: Int }
 pub fn peak_of(rows: [Row]) -> Int {
   var live = 0, peak = 0
   for row in rows {
-    if row.action == "alloc" { live += row.size }
-    if row.action == "free" { live -= row.size }
-    if row.ended is some(ended) {
-      live -= ended.size
-      counted = if ended.address == row.address {
-        max(ended.size, row.size)
-      } else {
-        ended.size + row.size
-      }
+    match row.action {
+      :alloc(block) => live += block.size
+      :use(_) => {}
+      :realloc(ended, started) => {
+        live -= ended.size
+        counted = if ended.address == started.address {
+          max(ended.size, started.size)
+        } else {
+          ended.size + started.size
+        }
 
-      peak = max(peak, live + counted)
-      live += row.size
+        peak = max(peak, live + counted)
+        live += started.size
+      }
+      :free(block) => live -= block.size
     }
 
     peak = max(peak, live)
@@ -32,20 +35,17 @@ pub fn peak_of(rows: [Row]) -> Int {
   peak
 }
 
-fn start_of(rows: [Row], block: Int) -> Int {
-  rows.find_where(row => row.has_size() and row.block == block)
-    else panic("every block is allocated")
+fn start_of(rows: [Row], block: Block) -> Int {
+  rows.find_where(row => row.started() == block) else panic("every block is allocated")
 }
 
-fn end_of(rows: [Row], block: Int) -> Int? {
-  rows.find_where(row => (row.action == "free" and row.block == block) or row.ended?.block == block)
-}
+fn end_of(rows: [Row], block: Block) -> Int? { rows.find_where(row => row.ended() == block) }
 
-fn first_use(rows: [Row], block: Int) -> Int? {
+fn first_use(rows: [Row], block: Block) -> Int? {
   rows.find_where(row => row.rank_of(block) is not none)
 }
 
-fn last_use(rows: [Row], block: Int) -> Int? {
+fn last_use(rows: [Row], block: Block) -> Int? {
   rows.find_last_where(row => row.rank_of(block) is not none)
 }
 
@@ -59,79 +59,88 @@ pub fn place_of_peak(recorded: [Row], rewritten: [Row], changes: [Edit]) -> Int 
   while peak_of(rewritten[..count]) < peak { count += 1 }
   row = rewritten[count - 1]
   allocated = recorded.find(row) else panic("only an allocation or a realloc raises the peak")
-  if row.action == "realloc" { return allocated }
+  :alloc(block) = row.action else return allocated
   if not changes.has(Edit { line: row.line, kind: :allocate_later }) { return allocated }
 
-  first = first_use(recorded, row.block) else panic("an unused block would be dropped")
+  first = first_use(recorded, block) else panic("an unused block would be dropped")
   if first == allocated + 1 { allocated } else { first }
 }
 
-// The rows of the allocations or frees that a change is about. A realloc never moves, but its new
-// block may need a free.
-fn rows_of(rows: [Row], change: Edit) -> List<Row> {
-  rows.filter(
-    row => row.line == change.line and match change.kind {
-      :allocate_later => row.action == "alloc"
-      :free_earlier => row.action == "free"
-      :add_free => row.has_size()
+// The blocks that a change's line allocates or frees. A realloc never moves, but its new block may
+// need a free.
+fn blocks_at_line(rows: [Row], change: Edit) -> List<Block> {
+  rows.filter_map(row => {
+    if row.line != change.line { return none }
+    match change.kind {
+      :allocate_later => if row.action is :alloc(block) { block } else { none }
+      :free_earlier => if row.action is :free(block) { block } else { none }
+      :add_free => row.started()
     }
-  )
+  })
 }
 
 // A row's place in the rewritten trace: the recorded event that it's at, whether it's before that
 // (-1) or after it (1), and where that event names its block.
-fn beside(rows: [Row], at: Int, side: Int, block: Int) -> (Int, Int, Int) {
+fn beside(rows: [Row], at: Int, side: Int, block: Block) -> (Int, Int, Int) {
   (at, side, rows[at].rank_of(block) else panic("that event is a use of the block"))
 }
 
 pub fn apply(rows: [Row], changes: [Edit]) -> List<Row> {
-  var places = List.filled_by(rows.size, at => (at, 0, 0)), all = copy rows, dropped = List<Int>()
+  var places = List.filled_by(rows.size, at => (at, 0, 0)), all = copy rows, dropped = List<Block>()
   for change in changes {
-    for row in rows_of(rows, change) {
-      at = rows.find(row) else panic("the row came from this list")
-      match (change.kind, first_use(rows, row.block), last_use(rows, row.block)) {
-        (:allocate_later, some(first), _) if first != at + 1 => {
-          places[at] = beside(rows, first, -1, row.block)
+    for block in blocks_at_line(rows, change) {
+      match change.kind {
+        :allocate_later => {
+          at = start_of(rows, block)
+          match first_use(rows, block) {
+            some(first) => if first != at + 1 { places[at] = beside(rows, first, -1, block) }
+            none => dropped.push(block)
+          }
         }
-        (:allocate_later, none, _) => dropped.push(row.block)
-        (:free_earlier, _, some(last)) if last != at - 1 => {
-          places[at] = beside(rows, last, 1, row.block)
+        :free_earlier => {
+          at = end_of(rows, block) else panic("this line frees the block")
+          last = last_use(rows, block) else continue
+          if last != at - 1 { places[at] = beside(rows, last, 1, block) }
         }
-        (:add_free, _, some(last)) if end_of(rows, row.block) is none => {
-          all.push(Row { ..row, action: "free", line: rows[last].line, ended: none })
-          places.push(beside(rows, last, 1, row.block))
+        :add_free => {
+          last = last_use(rows, block) else continue
+          if end_of(rows, block) is none {
+            all.push(Row { action: :free(block), line: rows[last].line })
+            places.push(beside(rows, last, 1, block))
+          }
         }
-        (:allocate_later, some(_), _) | (:free_earlier, _, _) | (:add_free, _, _) => {}
       }
     }
   }
 
   order = List.filled_by(all.size, at => at).sorted_by(at => places[at])
-  order.map(at => all[at]).filter(row => not dropped.has(row.block))
+  order
+    .map(at => all[at])
+    .filter(row => not (row.action is :alloc(block) | :free(block) and dropped.has(block)))
 }
 
 // How many blocks would be freed twice, or leak, if a change's heading were followed for every
 // block of its line. One that the saved trace never allocates can't leak.
 pub fn blocks_harmed_by(rows: [Row], change: Edit, saved: [Row]) -> Int {
-  rows_of(rows, change).count(row => {
-    recorded_frees = Int(end_of(rows, row.block) is not none)
+  blocks_at_line(rows, change).count(block => {
+    recorded_frees = Int(end_of(rows, block) is not none)
     frees = match change.kind {
       :add_free => recorded_frees + 1
-      :free_earlier => Int(last_use(rows, row.block) is not none)
+      :free_earlier => Int(last_use(rows, block) is not none)
       :allocate_later => recorded_frees
     }
 
-    frees > 1 or (frees < recorded_frees and saved.any(other => other.block == row.block))
+    frees > 1 or (frees < recorded_frees and saved.any(row => row.started() == block))
   })
 }
 
 // A block's size times the length of its stretch, in the trace as it was recorded. That counts the
 // event that moves and those that it passes. An event that's next to its use doesn't move.
-fn block_area(rows: [Row], change: Edit, row: Row) -> Int {
-  allocated = start_of(rows, row.block)
-  freed = end_of(rows, row.block)
+fn block_area(rows: [Row], change: Edit, block: Block) -> Int {
+  allocated = start_of(rows, block)
+  freed = end_of(rows, block)
   end = freed else rows.size
-  gap = match (change.kind, first_use(rows, row.block), last_use(rows, row.block)) {
+  gap = match (change.kind, first_use(rows, block), last_use(rows, block)) {
     (:allocate_later, some(first), _) => first - allocated
     (:allocate_later, none, _) => end - allocated + 1
     (:free_earlier, _, some(last)) => end - last
@@ -139,59 +148,61 @@ fn block_area(rows: [Row], change: Edit, row: Row) -> Int {
     (:free_earlier, _, none) | (:add_free, _, _) => 0
   }
 
-  if gap > 1 { row.size * gap } else { 0 }
+  if gap > 1 { block.size * gap } else { 0 }
 }
 
 fn area_of(rows: [Row], change: Edit) -> Int {
-  rows_of(rows, change).sum(row => block_area(rows, change, row))
+  blocks_at_line(rows, change).sum(block => block_area(rows, change, block))
 }
 
-// Whether a change would end a stretch of this row's block that has at least one byte idle at this
+// Whether a change would end a stretch of this block that has at least one byte idle at this
 // recorded event.
-fn saves_at(rows: [Row], change: Edit, row: Row, place: Int) -> Bool {
-  allocated = start_of(rows, row.block)
-  end = end_of(rows, row.block) else rows.size
+fn saves_at(rows: [Row], change: Edit, block: Block, place: Int) -> Bool {
+  allocated = start_of(rows, block)
+  end = end_of(rows, block) else rows.size
   side = if change.kind is :allocate_later { rows[..place + 1] } else { rows[place..] }
-  block_area(rows, change, row) > 0
+  block_area(rows, change, block) > 0
     and allocated <= place <= end
-    and first_use(side, row.block) is none
+    and first_use(side, block) is none
 }
 
 fn is_idle_at(rows: [Row], change: Edit, place: Int) -> Bool {
-  rows_of(rows, change).any(row => saves_at(rows, change, row, place))
+  blocks_at_line(rows, change).any(block => saves_at(rows, change, block, place))
 }
 
-// The rows of a step's blocks, idle or not.
-fn blocks_of(rows: [Row], change: Edit) -> List<Row> {
-  rows_of(rows, change)
-    .filter(row => change.kind is not :add_free or end_of(rows, row.block) is none)
+// A step's blocks, idle or not.
+fn blocks_of(rows: [Row], change: Edit) -> List<Block> {
+  blocks_at_line(rows, change)
+    .filter(block => change.kind is not :add_free or end_of(rows, block) is none)
 }
 
 // The line of the use that a change would put a block's allocation or free next to.
-fn place_of(rows: [Row], change: Edit, block: Int) -> Text? {
+fn place_of(rows: [Row], change: Edit, block: Block) -> Text? {
   at = if change.kind is :allocate_later { first_use(rows, block) } else { last_use(rows, block) }
   rows[try at].line
 }
 
 // The place of each of a step's blocks that's used.
 pub fn places_of(rows: [Row], change: Edit) -> List<Text> {
-  blocks_of(rows, change).filter_map(row => place_of(rows, change, row.block))
+  blocks_of(rows, change).filter_map(block => place_of(rows, change, block))
 }
 
 // The same places, with the best block's first, if the peak before the step is at this event.
 pub fn ranked_places(rows: [Row], change: Edit, peak: Int) -> List<Text> {
   blocks_of(rows, change)
-    .sorted_by(row => (not saves_at(rows, change, row, peak), -row.size, start_of(rows, row.block)))
-    .filter_map(row => place_of(rows, change, row.block))
+    .sorted_by(
+      block => (not saves_at(rows, change, block, peak), -block.size, start_of(rows, block))
+    )
+    .filter_map(block => place_of(rows, change, block))
 }
 
 pub type Fate = never_allocated | freed | leaked
 
 // What becomes of each of a step's unused blocks in the saved trace.
 pub fn fates_of_unused(rows: [Row], change: Edit, saved: [Row]) -> List<Fate> {
-  blocks_of(rows, change).filter(row => last_use(rows, row.block) is none).map(row => {
-    if not saved.any(other => other.block == row.block) { return Fate.never_allocated }
-    if end_of(saved, row.block) is none { Fate.leaked } else { Fate.freed }
+  blocks_of(rows, change).filter(block => last_use(rows, block) is none).map(block => {
+    if not saved.any(row => row.started() == block) { return Fate.never_allocated }
+    if end_of(saved, block) is none { Fate.leaked } else { Fate.freed }
   })
 }
 

@@ -18,17 +18,18 @@ pub fn plain_start(live: [Placed], room: Int) -> Int {
 pub fn heap_size_of(rows: [Row]) -> Int {
   var live = Map<Int, Placed>(), highest = 0
   for row in rows {
-    if row.action == "free" { _ = live.swap_remove(row.block) }
-    if not row.has_size() { continue }
-    if row.ended is some(ended) and ended.address == row.address {
-      _ = live.swap_remove(ended.block)
+    if row.started() is some(block) {
+      if row.ended() is some(ended) and ended.address == block.address {
+        _ = live.swap_remove(ended.id)
+      }
+
+      room = max((block.size + 15) / 16, 1) * 16
+      start = plain_start(live.values(), room)
+      live[block.id] = Placed { start, end: start + room, bytes: block.size }
+      highest = max(highest, start + room)
     }
 
-    room = max((row.size + 15) / 16, 1) * 16
-    start = plain_start(live.values(), room)
-    live[row.block] = Placed { start, end: start + room, bytes: row.size }
-    highest = max(highest, start + room)
-    if row.ended is some(ended) { _ = live.swap_remove(ended.block) }
+    if row.ended() is some(ended) { _ = live.swap_remove(ended.id) }
   }
 
   highest

@@ -1,41 +1,57 @@
 // A trace as the slow models see it: a plain list of rows, each of which describes its blocks.
 
-pub data Row {
-  action: Text,
-  block: Int,
-  address: Int,
-  size: Int,
-  line: Text,
-  others: List<Named> = [],  // the further blocks of a use
-  ended: Named? = none,      // the old block of a realloc
+pub data Block { id: Int, address: Int, size: Int }
+
+pub type Action =
+  | alloc(Block)
+  | use(List<Block>)
+  | realloc(ended: Block, started: Block)
+  | free(Block)
+
+pub data Row { action: Action, line: Text }
+
+// The block that a row allocates, by an alloc or a realloc.
+pub fn Row.started(self) -> Block? {
+  match @action {
+    :alloc(block) | :realloc(_, block) => block
+    :use(_) | :free(_) => none
+  }
 }
 
-pub data Named { block: Int, address: Int, size: Int }
-
-// The blocks of a row, in the order that it names them.
-pub fn Row.named(self) -> List<Named> {
-  own = Named { block: @block, address: @address, size: @size }
-  if @ended is some(ended) { [ended, own] } else { [own] + @others }
+// The block that a row frees, by a free or a realloc.
+pub fn Row.ended(self) -> Block? {
+  match @action {
+    :free(block) | :realloc(block, _) => block
+    :alloc(_) | :use(_) => none
+  }
 }
 
 // Where a row names a block, if it's a use of that block.
-pub fn Row.rank_of(self, block: Int) -> Int? {
-  if @action == "alloc" or @action == "free" { return none }
-  if @ended is some(ended) { return [ended.block, @block].find(block) }
-  if @block == block { return 0 }
-  1 + try @others.find_where(other => other.block == block)
-}
-
-pub fn Row.has_size(self) -> Bool { @action == "alloc" or @action == "realloc" }
-
-pub fn text_of_rows(rows: [Row]) -> Text {
-  var text = ""
-  for row in rows {
-    size = if row.has_size() { " {row.size}" } else { "" }
-    addresses =
-      row.named().map(named => "0x{named.address}").join(if row.has_size() { " " } else { "," })
-    text.add("{row.action} {addresses}{size} {row.line}\n")
+pub fn Row.rank_of(self, block: Block) -> Int? {
+  match @action {
+    :use(blocks) => blocks.find(block)
+    :realloc(ended, started) => [ended, started].find(block)
+    :alloc(_) | :free(_) => none
   }
-
-  text
 }
+
+// A row's verb, and the blocks whose addresses follow it.
+pub fn Row.verb_and_blocks(self) -> (Text, List<Block>) {
+  match @action {
+    :alloc(block) => ("alloc", [block])
+    :use(blocks) => ("use", blocks)
+    :realloc(ended, started) => ("realloc", [ended, started])
+    :free(block) => ("free", [block])
+  }
+}
+
+pub fn Row.text(self) -> Text {
+  (verb, blocks) = @verb_and_blocks()
+  addresses = blocks.map(block => "0x{block.address}")
+  match @started() {
+    some(block) => "{verb} {addresses.join(" ")} {block.size} {@line}\n"
+    none => "{verb} {addresses.join(",")} {@line}\n"
+  }
+}
+
+pub fn text_of_rows(rows: [Row]) -> Text { rows.map(row => row.text()).join("") }

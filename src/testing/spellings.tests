@@ -12,9 +12,12 @@ fn spelled_address(number: Int, edit rng: random.Rng) -> Text {
 
 // Writes an event in any of the ways that a trace may, with a name that can look like part of one.
 fn spelled(row: Row, edit rng: random.Rng) -> Text {
-  addresses = row.named().map(named => spelled_address(named.address, edit rng))
-  var fields: List<Text> = [row.action, addresses.join(if row.has_size() { " \t" } else { "," })]
-  if row.has_size() { fields.push("{row.size}") }
+  (verb, blocks) = row.verb_and_blocks()
+  addresses = blocks.map(block => spelled_address(block.address, edit rng))
+  fields: List<Text> = match row.started() {
+    some(block) => [verb, addresses.join(" \t"), "{block.size}"]
+    none => [verb, addresses.join(",")]
+  }
 
   margins: List<Text> = ["", "", "", " ", "\t", "\r", "\u{c}"]
   var text = pick(edit rng, margins)
