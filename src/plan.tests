@@ -56,7 +56,8 @@ test "an empty trace needs no changes" {
 }
 
 test "the plan is the model's" (seed: u32) {
-  rows = each(drawn.random_rows(seed, Int(seed % 47)), drawn.phased_rows(seed))
+  count = drawn.any_count(seed, model.max_greedy_rows)
+  rows = each(drawn.random_rows(seed, count), drawn.phased_rows(seed))
   trace = parse(text_of_rows(rows))
   limit = each(1, 3, 20)
   plan = choose(trace, limit)

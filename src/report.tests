@@ -1,7 +1,7 @@
 import ./confirm
 import ./plan
 import ./testing/drawn
-import ./testing/model
+import ./testing/model { Edit }
 import ./testing/row { Row, text_of_rows }
 import ./testing/traces { parse }
 
@@ -117,96 +117,6 @@ test "a line's name can't control the terminal" {
   expect not report_on("alloc 1 8 a\u{1b}[2J").contains("\u{1b}")
 }
 
-// The model's traces never have 1 KiB live, so these are all in plain bytes.
-fn plain_peak_row(rows: [Row], bytes: Int, place: Int) -> Text {
-  if bytes == 0 { return "Peak:  0 bytes" }
-  "Peak:  {bytes.with_noun("byte")} at event {place + 1}, {rows[place].line}"
-}
-
-test "the report gives the model's changes, places, gains and peaks" (seed: u32) {
-  rows = drawn.random_rows(seed, each(Int(seed % 47), 46))
-  var peak = model.peak_of(rows), place = model.place_of_peak(rows, rows, [])
-  var expected: List<Text> = [plain_peak_row(rows, peak, place)]
-  for at, choice in model.greedy(rows, 5) {
-    (heading, side, end) = match choice.change.kind {
-      :allocate_later => ("Allocate later at", "before", "first")
-      :free_earlier => ("Free earlier at", "after", "last")
-      :add_free => ("Add a free for the blocks from", "after", "last")
-    }
-
-    expected.push("{at + 1}. {heading} {choice.change.line}")
-    places = model.ranked_places(rows, choice.change, place)
-    if places.first() is some(best) {
-      expected.push("Where: just {side} the {end} use, such as {best}")
-      others = places.filter(line => line != best)
-      if others.first() is some(next) {
-        expected.push(
-          "Also:  {others.size.with_noun("block")} {end} used elsewhere, such as {next}"
-        )
-      }
-    }
-
-    gain = peak - choice.peak
-    expected.push("Gain:  {if gain > 0 { gain.with_noun("byte") } else { "none yet" }}")
-    expected.push(plain_peak_row(rows, choice.peak, choice.place))
-    (peak, place) = (choice.peak, choice.place)
-  }
-
-  shown = report_on(text_of_rows(rows)).lines().map(row => row.trim()).filter(row => {
-    row.get(1) == '.' or ["Peak:", "Where:", "Also:", "Gain:"].any(label => row.starts_with(label))
-  })
-
-  expect shown.join("\n") == expected.join("\n")
-}
-
-// The number in the row of a step that ends in these words, or 0 if it has none.
-fn count_in(step: Str, ending: Str) -> Int {
-  row = step.lines().first_where(row => row.ends_with(ending)) else return 0
-  count = row.words().get(1)?.to_int() else panic("a number follows the label")
-  expect count > 0
-  count
-}
-
-test "each step says how many of its line's blocks it would free twice or leak" (seed: u32) {
-  rows = drawn.random_rows(seed, Int(seed % 47))
-  paragraphs = report_on(text_of_rows(rows)).split_text("\n\n").list()
-  changes = model.greedy(rows, 5).map(choice => choice.change)
-  saved = model.apply(rows, changes)
-  for at, change in changes {
-    step = paragraphs[at + 1]
-    expect count_in(step, "already frees") + count_in(step, "still has to free")
-      == model.blocks_harmed_by(rows, change, saved)
-  }
-}
-
-// What follows the label in a step's first row that has it.
-fn row_in(step: Str, label: Str) -> Text? {
-  (_, rest) = step.cut_text("   {label}")
-  "{(try rest).cut('\n').0.trim()}"
-}
-
-fn place_in(row: Str) -> Text {
-  "{row.cut_text("such as ").1 else panic("the row names a place")}"
-}
-
-test "each used block of a step has the place that Where names, or Also counts it" (seed: u32) {
-  rows = drawn.random_rows(seed, each(8, 20, 46))
-  paragraphs = report_on(text_of_rows(rows)).split_text("\n\n").list()
-  for at, choice in model.greedy(rows, 5) {
-    step = paragraphs[at + 1]
-    places = model.places_of(rows, choice.change)
-    named = row_in(step, "Where:").map(row => place_in(row))
-    expect (named is none) == places.is_empty()
-    expect named is none or places.any(place => place == named)
-
-    others = places.filter(place => place != named)
-    expect (row_in(step, "Also:") is none) == others.is_empty()
-    if row_in(step, "Also:") is some(also) {
-      expect also.starts_with("{others.size} block") and others.has(place_in(also))
-    }
-  }
-}
-
 test "a block with no size can be used elsewhere too, but a realloc's old block doesn't count" {
   text = """
     alloc 1 8 a
@@ -249,30 +159,6 @@ test "an empty block saves nothing at the peak, so a larger one that isn't idle 
     .contains("such as saves\n   Also:  2 blocks last used elsewhere, such as tight\n")
 }
 
-test "each unused block of a step is in one row, which is true of the saved trace" (seed: u32) {
-  rows = drawn.random_rows(seed, each(8, 20, 46))
-  limit = each(2, 20)
-  paragraphs = report_on(text_of_rows(rows), limit).split_text("\n\n").list()
-  changes = model.greedy(rows, limit).map(choice => choice.change)
-  saved = model.apply(rows, changes)
-  for at, change in changes {
-    step = paragraphs[at + 1]
-    fates = model.fates_of_unused(rows, change, saved)
-    gone = fates.count(fate => fate is :never_allocated)
-    freed = fates.count(fate => fate is :freed)
-    dropped = count_in(step, "would never be allocated")
-    to_free = count_in(step, "still has to free")
-    not_to_free = count_in(step, "must not free")
-    passed_over = count_in(step, "for a free to follow")
-    expect dropped + to_free + not_to_free + passed_over == fates.size
-    expect (dropped, to_free, not_to_free, passed_over) == match change.kind {
-      :allocate_later => (gone, 0, 0, 0)
-      :free_earlier => (0, freed, gone, 0)
-      :add_free => (0, 0, 0, fates.size - freed)
-    }
-  }
-}
-
 test "an added free's unused leaks come last, and count even if another step drops them" {
   text = """
     alloc 1 8 a
@@ -293,4 +179,97 @@ test "an added free's unused leaks come last, and count even if another step dro
        Gain:  100 bytes
     """)
   expect report.contains("Check: 2 blocks with no recorded use would never be allocated")
+}
+
+// The model's traces never have 1 KiB live, so these are all in plain bytes.
+fn expected_peak_row(rows: [Row], bytes: Int, place: Int) -> Text {
+  if bytes == 0 { return "Peak:  0 bytes" }
+  "Peak:  {bytes.with_noun("byte")} at event {place + 1}, {rows[place].line}"
+}
+
+table expected_heading(kind: model.Kind) -> Str {
+  :allocate_later => "Allocate later at"
+  :free_earlier   => "Free earlier at"
+  :add_free       => "Add a free for the blocks from"
+}
+
+// Each used block of a step has the place that Where names, or Also counts it.
+fn expected_place_rows(rows: [Row], change: Edit, peak_place: Int) -> List<Text> {
+  (side, end) = if change.kind is :allocate_later { ("before", "first") } else { ("after", "last") }
+  places = model.ranked_places(rows, change, peak_place)
+  best = places.first() else return []
+  where_row = "Where: just {side} the {end} use, such as {best}"
+  others = places.filter(line => line != best)
+  next = others.first() else return [where_row]
+  [where_row, "Also:  {others.size.with_noun("block")} {end} used elsewhere, such as {next}"]
+}
+
+// Each unused block of a step is in one row, which is true of the saved trace. Another row counts
+// the blocks that an added free would free twice.
+fn expected_count_rows(rows: [Row], change: Edit, saved: [Row]) -> List<Text> {
+  fates = model.fates_of_unused(rows, change, saved)
+  gone = fates.count(fate => fate is :never_allocated)
+  freed = fates.count(fate => fate is :freed)
+  unused: List<(Str, Int, Str)> = match change.kind {
+    :allocate_later => [("Check:", gone, "with no recorded use would never be allocated")]
+    :free_earlier => [
+      ("Skip: ", freed, "with no recorded use, which this line still has to free"),
+      ("Skip: ", gone, "that another step drops, which this line then must not free"),
+    ]
+    :add_free => [("Skip: ", fates.size - freed, "with no recorded use for a free to follow")]
+  }
+
+  expect unused.sum(((_, count, _)) => count) == fates.size
+
+  already_freed: List<(Str, Int, Str)> = [
+    ("Skip: ", model.count_freed_twice(rows, change), "that the program already frees"),
+  ]
+  (already_freed + unused)
+    .filter(((_, count, _)) => count > 0)
+    .map(((label, count, which)) => "{label} {count.with_noun("block")} {which}")
+}
+
+// A report's rows from its first peak through its last step, apart from the `Idle:` rows, whose
+// numbers the model doesn't work out.
+fn step_rows_in(report: Str) -> List<Text> {
+  paragraphs = report.split_text("\n\n").list()
+  paragraphs[..paragraphs.size - 2]  // The last two are the conclusion and the heap replay.
+    .flat_map(paragraph => paragraph.lines().map(row => "{row.trim()}"))
+    .filter(row => not row.starts_with("Trace:") and not row.starts_with("Idle:"))
+}
+
+// Checks a report's changes, places, counts, gains and peaks.
+fn expect_models_report(rows: [Row]) {
+  // A block's row depends on the plan's other steps. A limit of 2 cuts many plans short, 5 is the
+  // default, and 20 is more changes than a drawn trace has.
+  limit = each(2, 5, 20)
+  choices = model.greedy(rows, limit)
+  saved = model.apply(rows, choices.map(choice => choice.change))
+  var peak = model.peak_of(rows), place = model.place_of_peak(rows, rows, [])
+  var expected: List<Text> = [expected_peak_row(rows, peak, place)]
+  for at, choice in choices {
+    gain = peak - choice.peak
+    expected.push("{at + 1}. {expected_heading(choice.change.kind)} {choice.change.line}")
+    expected.append(expected_place_rows(rows, choice.change, place))
+    expected.append(expected_count_rows(rows, choice.change, saved))
+    expected.push("Gain:  {if gain > 0 { gain.with_noun("byte") } else { "none yet" }}")
+    expected.push(expected_peak_row(rows, choice.peak, choice.place))
+    (peak, place) = (choice.peak, choice.place)
+  }
+
+  expect step_rows_in(report_on(text_of_rows(rows), limit)).join("\n") == expected.join("\n")
+}
+
+// In 8 rows many blocks are never used or never freed, and in 20 a line has several of each kind.
+test "the report on a short trace is the model's" (seed: u32) {
+  expect_models_report(drawn.random_rows(seed, each(8, 20)))
+}
+
+// Here a line has many blocks, with different places to rank.
+test "the report on a long trace is the model's" (seed: u32) {
+  expect_models_report(drawn.random_rows(seed, model.max_greedy_rows))
+}
+
+test "the report on a trace of any length is the model's" (seed: u32) {
+  expect_models_report(drawn.random_rows(seed, drawn.any_count(seed, model.max_greedy_rows)))
 }

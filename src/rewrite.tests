@@ -83,8 +83,9 @@ fn uses_of(rows: Str) -> List<Text> {
     .map(row => "{row}")
 }
 
+// The model only rewrites each trace and doesn't search, so these can be longer than a plan's.
 test "any set of changes gives the model's trace, which still makes sense" (seed: u32) {
-  rows = drawn.random_rows(seed, Int(seed % 61))
+  rows = drawn.random_rows(seed, drawn.any_count(seed, 60))
   var rng = random.new(seed)
   trace = parse(text_of_rows(rows))
   changes = all_changes(trace).filter(_ => rng.below(2) == 0)

@@ -2,6 +2,9 @@
 import random
 import ./row { Action, Block, Row }
 
+// A count of rows from 0 through `most`, so that a test's seeds try every length.
+pub fn any_count(seed: u32, most: Int) -> Int { Int(seed) % (most + 1) }
+
 // Few addresses, lines and sizes make for many ties, and lines that both allocate and free. Every
 // size is multiplied by `scale`.
 pub fn random_rows(seed: u32, count: Int, scale: Int = 1) -> List<Row> {

@@ -119,21 +119,6 @@ pub fn apply(rows: [Row], changes: [Edit]) -> List<Row> {
     .filter(row => not (row.action is :alloc(block) | :free(block) and dropped.has(block)))
 }
 
-// How many blocks would be freed twice, or leak, if a change's heading were followed for every
-// block of its line. One that the saved trace never allocates can't leak.
-pub fn blocks_harmed_by(rows: [Row], change: Edit, saved: [Row]) -> Int {
-  blocks_at_line(rows, change).count(block => {
-    recorded_frees = Int(end_of(rows, block) is not none)
-    frees = match change.kind {
-      :add_free => recorded_frees + 1
-      :free_earlier => Int(last_use(rows, block) is not none)
-      :allocate_later => recorded_frees
-    }
-
-    frees > 1 or (frees < recorded_frees and saved.any(row => row.started() == block))
-  })
-}
-
 // A block's size times the length of its stretch, in the trace as it was recorded. That counts the
 // event that moves and those that it passes. An event that's next to its use doesn't move.
 fn block_area(rows: [Row], change: Edit, block: Block) -> Int {
@@ -182,18 +167,20 @@ fn place_of(rows: [Row], change: Edit, block: Block) -> Text? {
   rows[try at].line
 }
 
-// The place of each of a step's blocks that's used.
-pub fn places_of(rows: [Row], change: Edit) -> List<Text> {
-  blocks_of(rows, change).filter_map(block => place_of(rows, change, block))
-}
-
-// The same places, with the best block's first, if the peak before the step is at this event.
+// The place of each of a step's blocks that's used, with the best block's first, if the peak before
+// the step is at this event.
 pub fn ranked_places(rows: [Row], change: Edit, peak: Int) -> List<Text> {
   blocks_of(rows, change)
     .sorted_by(
       block => (not saves_at(rows, change, block, peak), -block.size, start_of(rows, block))
     )
     .filter_map(block => place_of(rows, change, block))
+}
+
+// How many blocks would be freed twice, if a change's heading were followed for all of its line's.
+pub fn count_freed_twice(rows: [Row], change: Edit) -> Int {
+  if change.kind is not :add_free { return 0 }
+  blocks_at_line(rows, change).count(block => end_of(rows, block) is not none)
 }
 
 pub type Fate = never_allocated | freed | leaked
@@ -214,6 +201,10 @@ pub fn all_edits(rows: [Row]) -> List<Edit> {
 
   edits
 }
+
+// `greedy` rewrites the whole trace for each change at each step, so the tests that run it on
+// thousands of drawn traces keep to this many rows.
+pub const max_greedy_rows = 46
 
 pub fn greedy(recorded: [Row], limit: Int) -> List<Choice> {
   var rows = copy recorded, choices = List<Choice>()
