@@ -1,7 +1,12 @@
 // These tests run the real main on a simulated machine.
 import server/scenarios { CommandResult, read_file, run_command, write_file }
 
-fn with_tool(scene: fn()) { scenarios.run(main, autostart: false, scene) }
+pub fn with_tool(scene: fn()) { scenarios.run(main, autostart: false, scene) }
+
+// What the command gives for a trace whose first mistake is at this row.
+pub fn refusal(row: Int, message: Str) -> CommandResult {
+  CommandResult { exit_code: 1, stderr: "lowpeak: row {row}: {message}\n" }
+}
 
 const batch: [u8] = embed "../examples/batch.trace"
 const batch_report: [u8] = embed "../examples/batch.report"
@@ -33,18 +38,15 @@ test "a trace is read from standard input" with scenarios {
 test "a bad trace is refused, with the row of its mistake" with scenarios {
   with_tool(() => {
     expect run_command("-", input: "# A comment\nalloc 1 8 a\n\nfree 2 b\n")
-      == CommandResult { exit_code: 1, stderr: "lowpeak: row 4: no live block has this address\n" }
+      == refusal(4, "no live block has this address")
   })
 }
 
 test "a bad trace leaves --out as it was" with scenarios {
   with_tool(() => {
     write_file("better", "earlier")
-    expect run_command("- -o better", input: "alloc 1 8 a\nalloc 1 8 a\n") == CommandResult {
-      exit_code: 1,
-      stderr: "lowpeak: row 2: a live block already has this address\n",
-    }
-
+    expect run_command("- -o better", input: "alloc 1 8 a\nalloc 1 8 a\n")
+      == refusal(2, "a live block already has this address")
     expect read_file("better") == "earlier"
   })
 }
@@ -62,11 +64,8 @@ test "rows that have run together get no report, and nothing is saved" with scen
   )
 
   with_tool(() => {
-    expect run_command("- -o better", input) == CommandResult {
-      exit_code: 1,
-      stderr: "lowpeak: row {number}: two rows seem to have run together\n",
-    }
-
+    expect run_command("- -o better", input)
+      == refusal(number, "two rows seem to have run together")
     expect read_file("better") is none
   })
 }
@@ -429,26 +428,28 @@ test "with --pointers, a use may name any byte, and other addresses are left out
 }
 
 test "with --pointers, a mistake gets no report" with scenarios {
-  (message, input) = each(
+  (number, message, input) = each(
     (
-      "row 4: no live block has this address",
+      4,
+      "no live block has this address",
       "alloc 0x1000 256 a.c:1\nrealloc 0x1000 0x1000 16 a.c:2\nuse 0x100f a.c:3\n"
         + "use 0x1000,0x1010 a.c:4\n",
     ),
     (
-      "row 4: this block overlaps a live block",
+      4,
+      "this block overlaps a live block",
       "alloc 0x1000 256 a.c:1\nalloc 0x1100 16 a.c:2\nrealloc 0x1000 0xff0 272 a.c:3\n"
         + "realloc 0xff0 0xff0 273 a.c:4\n",
     ),
     (
-      "row 3: two rows seem to have run together",
+      3,
+      "two rows seem to have run together",
       "alloc 0x1000 16 a.c:1\nalloc 0x2000 16 a.c:2\nfree 0 a.c:3use 0x1000,0x2000 a.c:4\n",
     ),
   )
 
   with_tool(() => {
-    expect run_command("- --pointers", input)
-      == CommandResult { exit_code: 1, stderr: "lowpeak: {message}\n" }
+    expect run_command("- --pointers", input) == refusal(number, message)
   })
 }
 
@@ -571,10 +572,7 @@ test "a note doesn't stand in for a line" with scenarios {
   )
 
   with_tool(() => {
-    expect run_command(args, input) == CommandResult {
-      exit_code: 1,
-      stderr: "lowpeak: row {number}: expected a source line, such as load.c:12\n",
-    }
+    expect run_command(args, input) == refusal(number, "expected a source line, such as load.c:12")
   })
 }
 
@@ -820,18 +818,13 @@ test "a lost line feed before (nil) is noticed, with --pointers or without" with
   input = "alloc 0x1000 16 a.c:1\nuse 0x1000 a.c:2use (nil),0x1000 a.c:3\nfree 0x1000 a.c:4\n"
   args = each("- --pointers", "-")
   with_tool(() => {
-    expect run_command(args, input) == CommandResult {
-      exit_code: 1,
-      stderr: "lowpeak: row 2: two rows seem to have run together\n",
-    }
+    expect run_command(args, input) == refusal(2, "two rows seem to have run together")
   })
 }
 
 test "without --pointers, (nil) is a bad address" with scenarios {
   with_tool(() => {
-    expect run_command("-", "alloc 1 16 a.c:1\nalloc (nil) 800 a.c:2\n") == CommandResult {
-      exit_code: 1,
-      stderr: "lowpeak: row 2: expected an address of up to 64 bits, in decimal or as 0x and hex\n",
-    }
+    expect run_command("-", "alloc 1 16 a.c:1\nalloc (nil) 800 a.c:2\n")
+      == refusal(2, "expected an address of up to 64 bits, in decimal or as 0x and hex")
   })
 }
