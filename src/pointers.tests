@@ -1,4 +1,5 @@
-// How a trace of real pointers is read.
+// How a trace of real pointers is read, row by row. What the command prints for one is tested in
+// src/command/pointers.tests.
 import random
 import ./confirm
 import ./mistake { BadRow }
