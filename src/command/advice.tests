@@ -203,3 +203,42 @@ test "an added free says which blocks it passes over" with scenarios {
     expect run_command("- -n 1", input) == CommandResult { stdout }
   })
 }
+
+test "an added free skips the blocks that are freed already, and then the unused ones"
+    with scenarios {
+  input = """
+    alloc 1 30 a.c:1
+    use 1 a.c:2
+    free 1 a.c:3
+    alloc 1 100 a.c:1
+    use 1 a.c:2
+    alloc 3 10 a.c:1
+    alloc 2 200 b.c:1
+    use 2 b.c:2
+    free 2 b.c:3
+    """
+  stdout = """
+    Trace: 9 events, 4 blocks
+    Peak:  310 bytes at event 7, b.c:1
+
+    1. Add a free for the blocks from a.c:1
+       Idle:  1 block, 100 bytes in all, for up to 5 events (500 byte-events)
+       Where: just after the last use, such as a.c:2
+       Skip:  1 block that the program already frees
+       Skip:  1 block with no recorded use for a free to follow
+       Gain:  100 bytes
+       Peak:  210 bytes at event 7, b.c:1
+
+    1 change lowers the peak by 100 bytes.
+    More changes could bring it down to 200 bytes.
+
+    Heap replay         recorded  rewritten
+    Peak of live bytes       310        210
+    Best-fit heap size       336        224
+    Confirmed: the peak is as predicted, and every use finds its block live.
+
+    """
+  with_tool(() => {
+    expect run_command("- -n 1", input) == CommandResult { stdout }
+  })
+}

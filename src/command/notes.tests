@@ -124,3 +124,11 @@ test "a note doesn't stand in for a line" with scenarios {
     expect run_command(args, input) == refusal(number, "expected a source line, such as load.c:12")
   })
 }
+
+test "a note that ends in a whole event is refused, and one that only resembles it isn't"
+    with scenarios {
+  input = "alloc 1 100 a.c:1 # alloc 2 failed\nuse 1 a.c:2 # free 2 blocks\nfree 1 a.c:3\n"
+  with_tool(() => {
+    expect run_command("-", input) == refusal(2, "two rows seem to have run together")
+  })
+}

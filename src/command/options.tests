@@ -26,3 +26,30 @@ test "a missing trace is reported" with scenarios {
     expect run_command("").exit_code == 2
   })
 }
+
+test "-n 0 proposes nothing, but says what changes could do" with scenarios {
+  input = """
+    alloc 1 100 a.c:1
+    use 1 a.c:2
+    alloc 2 200 b.c:1
+    use 2 b.c:2
+    free 2 b.c:3
+    free 1 a.c:9
+    """
+  stdout = """
+    Trace: 6 events, 2 blocks
+    Peak:  300 bytes at event 3, b.c:1
+
+    No change is proposed.
+    More changes could bring it down to 200 bytes.
+
+    Heap replay         recorded  rewritten
+    Peak of live bytes       300        300
+    Best-fit heap size       320        320
+    Confirmed: the peak is as predicted, and every use finds its block live.
+
+    """
+  with_tool(() => {
+    expect run_command("- -n 0", input) == CommandResult { stdout }
+  })
+}

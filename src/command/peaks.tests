@@ -1,5 +1,5 @@
 // Which bytes count toward a peak, and how the report gives it.
-import server/scenarios { CommandResult, run_command }
+import server/scenarios { CommandResult, run_command, write_file }
 import ../main { with_tool }
 
 test "a copy keeps both its blocks live, and the saved trace has the promised peak" with scenarios {
@@ -127,6 +127,75 @@ test "only the larger size counts at a realloc that keeps the address" with scen
     Peak of live bytes       600        400
     Best-fit heap size       608        400
     Confirmed: the peak is as predicted, and every use finds its block live.
+
+    """
+  with_tool(() => { expect run_command("-", input) == CommandResult { stdout } })
+}
+
+test "peaks that round to the same size are told apart by their bytes" with scenarios {
+  input = """
+    alloc 1 3145728 load.c:1
+    use 1 load.c:2
+    alloc 2 1536 sort.c:1
+    use 2 sort.c:2
+    free 2 sort.c:3
+    free 1 main.c:9
+    """
+  stdout = """
+    Trace: 6 events, 2 blocks
+    Peak:  3.0 MiB (3,147,264 bytes) at event 3, sort.c:1
+
+    1. Free earlier at main.c:9
+       Idle:  1 block, 3.0 MiB in all, for up to 4 events (12,582,912 byte-events)
+       Where: just after the last use, such as load.c:2
+       Gain:  1.5 KiB
+       Peak:  3.0 MiB (3,145,728 bytes) at event 1, load.c:1
+
+    1 change lowers the peak by 1.5 KiB (1,536 bytes).
+    No other change would lower it.
+
+    Heap replay          recorded  rewritten
+    Peak of live bytes  3,147,264  3,145,728
+    Best-fit heap size  3,147,264  3,145,728
+    Confirmed: the peak is as predicted, and every use finds its block live.
+
+    """
+  with_tool(() => {
+    write_file("job.trace", input)
+    expect run_command("job.trace") == CommandResult { stdout }
+  })
+}
+
+test "a plan that lowers the peak but enlarges the heap ends in a warning" with scenarios {
+  input = """
+    alloc 1 320 a.c:1
+    use 1 a.c:2
+    alloc 2 32 b.c:1
+    use 2,1 b.c:2
+    alloc 3 96 c.c:1
+    use 3 c.c:2
+    free 1 a.c:9
+    alloc 4 288 d.c:1
+    use 4,2,3 d.c:2
+    """
+  stdout = """
+    Trace: 9 events, 4 blocks
+    Peak:  448 bytes at event 5, c.c:1
+
+    1. Free earlier at a.c:9
+       Idle:  1 block, 320 bytes in all, for up to 3 events (960 byte-events)
+       Where: just after the last use, such as b.c:2
+       Gain:  32 bytes
+       Peak:  416 bytes at event 8, d.c:1
+
+    1 change lowers the peak by 32 bytes.
+    No other change would lower it.
+
+    Heap replay         recorded  rewritten
+    Peak of live bytes       448        416
+    Best-fit heap size       448        640
+    Confirmed: the peak is as predicted, and every use finds its block live.
+    Warning: the changes leave holes that make this heap larger.
 
     """
   with_tool(() => { expect run_command("-", input) == CommandResult { stdout } })

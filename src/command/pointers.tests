@@ -111,3 +111,42 @@ test "with --pointers, a mistake gets no report" with scenarios {
     expect run_command("- --pointers", input) == refusal(number, message)
   })
 }
+
+test "with --pointers, a skipped row doesn't put its line first in a tie" with scenarios {
+  input = """
+    free (nil) y.c:9
+    alloc 0x100 64 x.c:1
+    use 0x100 x.c:2
+    alloc 0x200 64 y.c:1
+    use 0x200 y.c:2
+    alloc 0x300 100 w.c:1
+    use 0x300 w.c:2
+    free 0x300 w.c:3
+    free 0x100 x.c:9
+    use 0x7ffc0 s.c:1
+    alloc 0x100 8 v.c:1
+    free 0x200 y.c:9
+    """
+  stdout = """
+    Trace: 10 events, 4 blocks, 1 address left out
+    Peak:  228 bytes at event 5, w.c:1
+
+    1. Free earlier at x.c:9
+       Idle:  1 block, 64 bytes in all, for up to 6 events (384 byte-events)
+       Where: just after the last use, such as x.c:2
+       Gain:  64 bytes
+       Peak:  164 bytes at event 5, w.c:1
+
+    1 change lowers the peak by 64 bytes.
+    More changes could bring it down to 100 bytes.
+
+    Heap replay         recorded  rewritten
+    Peak of live bytes       228        164
+    Best-fit heap size       240        176
+    Confirmed: the peak is as predicted, and every use finds its block live.
+
+    """
+  with_tool(() => {
+    expect run_command("- -n 1 --pointers", input) == CommandResult { stdout }
+  })
+}
