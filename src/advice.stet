@@ -74,10 +74,6 @@ pub proof fn one_place_suits_all(
   require has_right_places(advice, trace, change, peak) and advice.elsewhere is none
   require trace.blocks.has(block) and is_block_of(trace, change, block) and block.uses is not none
   claim advice.place is not none and place_for(trace, change, block) == advice.place
-
-  spec used = blocks_of(trace, change).filter(other => other.uses is not none)
-  spec others = used.filter(other => place_for(trace, change, other) != advice.place)
-  prove every other in others { place_for(trace, change, other) is not none }
 }
 
 // Finds the blocks of each change that's made, at its index. One pass serves all of a plan's steps.

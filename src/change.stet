@@ -50,11 +50,6 @@ pub fn mark_changes(trace: Trace, changes: [Change]) -> List<Bool> {
   claim are_marks_of(result, trace, changes)
 
   var is_made = List.filled(change_count(trace), false)
-  for at, change in changes {
-    invariant are_marks_of(is_made, trace, changes[..at])
-
-    is_made[change.index()] = true
-  }
-
+  for change in changes { is_made[change.index()] = true }
   is_made
 }
