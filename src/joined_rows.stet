@@ -29,6 +29,7 @@ fn any_verb_in(text: [u8], starts_row: fn(Verb, [u8]) -> Bool) -> Bool {
   var rest = text
   while not rest.is_empty() {
     (word, after_word) = cut_word(rest)
+    if after_word.is_empty() { break }  // A verb with nothing after it starts no row.
 
     // Few words end in a verb, and this test rules out the others faster than the loop does.
     if Verb.all.any(verb => word.ends_with(verb.name)) {
